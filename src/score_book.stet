@@ -1,0 +1,129 @@
+// What one radio has learned about who it meets: a score for reaching each other radio.
+import ./minutes { Minute }
+import ./scores { Score }
+
+// A link that's back within this many minutes of dropping has only flickered.
+const flicker_minutes = 10
+
+pub type RadioId = distinct Size
+
+// A radio that has no entry has a score of 0.
+pub type Scores = Map<RadioId, Score>
+
+pub fn score_for(known: Scores, destination: RadioId) -> Score { known.get(destination) else 0 }
+
+// The latest meeting with one radio, which lasts through any flickers.
+data Meeting {
+  dropped_at: Minute? = none,  // This is none while the link is up.
+  is_counted: Bool = false,    // A meeting counts once something is heard over the link.
+}
+
+fn Meeting.is_over(self, now: Minute) -> Bool {
+  claim result == (@dropped_at is some(dropped) and now - dropped > 10)
+
+  @dropped_at is some(dropped) and now - dropped > flicker_minutes
+}
+
+// Returns how many times the clock strikes the hour after `from` and up to `to`, leaving out those
+// that fall during the meeting.
+fn hours_apart(meeting: Meeting?, from: Minute, to: Minute) -> Size {
+  var apart_since: Int = from
+  if meeting is some(latest) and latest.is_counted {
+    dropped = latest.dropped_at else return 0
+    apart_since = max(from, dropped + flicker_minutes)
+  }
+
+  max(to / minutes.per_hour - apart_since / minutes.per_hour, 0)
+}
+
+pub type ScoreBook {
+  owner: RadioId,
+  pub readonly now: Minute = 0,
+  pub readonly known: Scores = Map(),
+  meetings: Map<RadioId, Meeting> = Map(),
+}
+
+pub fn ScoreBook.new(owner: RadioId) -> ScoreBook { ScoreBook { owner } }
+
+pub fn ScoreBook.score(self, destination: RadioId) -> Score { score_for(@known, destination) }
+
+// Moves the clock forward, and fades the scores by the hours that pass.
+pub fn ScoreBook.advance_to(edit self, now: Minute) {
+  require now >= @now
+
+  if now / minutes.per_hour > @now / minutes.per_hour {
+    for other in @known.keys() {
+      @known[other] = scores.faded(@score(other), hours_apart(@meetings.get(other), @now, now))
+    }
+  }
+
+  @now = now
+}
+
+pub fn ScoreBook.link_up(edit self, peer: RadioId) {
+  if edit @meetings.get(peer) is some(meeting) and not meeting.is_over(@now) {
+    meeting.dropped_at = none
+  } else {
+    @meetings[peer] = Meeting {}
+  }
+}
+
+pub fn ScoreBook.link_down(edit self, peer: RadioId) {
+  if edit @meetings.get(peer) is some(meeting) { meeting.dropped_at = @now }
+}
+
+// Notes that `peer` was heard. If that's the first time in this meeting, it raises the score for
+// `peer` and returns true.
+pub fn ScoreBook.count_meeting(edit self, peer: RadioId) -> Bool {
+  claim @score(peer)
+    == if result { scores.raised((old self).score(peer)) } else { (old self).score(peer) }
+
+  edit meeting = @meetings.get(peer) else return false
+  if meeting.is_counted { return false }
+  meeting.is_counted = true
+  @known[peer] = scores.raised(@score(peer))
+  true
+}
+
+// Borrows from the scores of `peer`, and returns true if any of this book's rose. Each becomes the
+// better of the two and not their sum, so hearing the same news again adds nothing.
+pub fn ScoreBook.borrow(edit self, peer: RadioId, theirs: Scores) -> Bool {
+  // Nothing is borrowed for `peer` itself, and a borrowed score stays below the lender's.
+  claim @score(peer) == (old self).score(peer)
+  claim every other: RadioId {
+    @score(other) == (old self).score(other)
+      or (old self).score(other) < @score(other) < score_for(theirs, other)
+  }
+
+  to_peer = @score(peer)
+  var has_risen = false
+  for other, onward in theirs {
+    offered = scores.borrowed(to_peer, onward)
+    if other != @owner and other != peer and offered > @score(other) {
+      @known[other] = offered
+      has_risen = true
+    }
+  }
+
+  has_risen
+}
+
+// **One meeting.** This is a proof, which nothing calls. Once a meeting has been counted, a break
+// counts again exactly when it lasts more than ten minutes, and a shorter one never raises the
+// score.
+pub fn flicker_is_one_meeting(take book: ScoreBook, peer: RadioId, back_at: Minute) -> Bool {
+  require back_at >= book.now
+  claim result
+
+  book.link_up(peer)
+  _ = book.count_meeting(peer)
+  score_before = book.score(peer)
+  is_flicker = back_at - book.now <= 10
+
+  book.link_down(peer)
+  book.advance_to(back_at)
+  book.link_up(peer)
+  counts_again = book.count_meeting(peer)
+
+  if is_flicker { not counts_again and book.score(peer) <= score_before } else { counts_again }
+}
