@@ -5,7 +5,7 @@ import ./scores { Score }
 // A link that's back within this many minutes of dropping has only flickered.
 const flicker_minutes = 10
 
-pub type RadioId = distinct Size
+pub type RadioId = distinct Int where it >= 0
 
 // A radio that has no entry has a score of 0.
 pub type Scores = Map<RadioId, Score>

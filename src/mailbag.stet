@@ -1,0 +1,113 @@
+// The messages that one radio holds, and the delivery receipts that it knows.
+import bitset { BitSet }
+import ./messages { Message, MessageId }
+import ./score_book { Scores, score_for }
+
+// The ids of messages that are known to have been delivered.
+pub type Receipts = BitSet
+
+pub fn has_receipt(receipts: Receipts, id: MessageId) -> Bool { receipts.has(Int(id)) }
+
+pub type Mailbag {
+  pub readonly room: Size,
+  pub readonly own: List<Message> = [],    // These were written here, and take none of the room.
+  pub readonly cargo: List<Message> = [],  // These are other radios', in the order they came.
+  pub readonly receipts: Receipts = BitSet.new(),
+}
+  claim @cargo.size <= @room
+
+  // **Receipts.** No message is held once its receipt is known, and no receipt is forgotten.
+  claim every message in @own { not has_receipt(@receipts, message.id) }
+  claim every message in @cargo { not has_receipt(@receipts, message.id) }
+  claim every method {
+    every id: MessageId {
+      if has_receipt(old @receipts, id) { has_receipt(@receipts, id) }
+    }
+  }
+
+  // **Own messages.** Only a receipt removes a message from the radio that it was written on.
+  claim every method {
+    every message in old @own { @own.has(message) or has_receipt(@receipts, message.id) }
+  }
+
+pub type Stowing = stowed | replaced(evicted: Message) | refused
+
+pub fn Mailbag.new(room: Size) -> Mailbag { Mailbag { room } }
+
+pub fn Mailbag.holds(self, id: MessageId) -> Bool {
+  @own.any(message => message.id == id) or @cargo.any(message => message.id == id)
+}
+
+pub fn Mailbag.held_ids(self) -> Set<MessageId> {
+  var ids = Set<MessageId>()
+  for message in @own { ids.add(message.id) }
+  for message in @cargo { ids.add(message.id) }
+  ids
+}
+
+// Returns copies of the held messages that are wanted, with the radio's own first.
+pub fn Mailbag.select(self, is_wanted: fn(Message) -> Bool) -> List<Message> {
+  @own.filter(is_wanted) + @cargo.filter(is_wanted)
+}
+
+pub fn Mailbag.write(edit self, take message: Message) {
+  require not has_receipt(@receipts, message.id)
+
+  @own.push(message)
+}
+
+// Takes another radio's message. If there's no room, the scores decide which message is left out.
+pub fn Mailbag.stow(edit self, take message: Message, known: Scores) -> Stowing {
+  spec wanted = score_for(known, (old message).destination)
+  spec is_new =
+    not (old self).holds((old message).id) and not has_receipt(old @receipts, (old message).id)
+
+  // A new message is taken exactly when there's room, or it outscores one that's carried.
+  claim (result is :stowed) == (is_new and (old @cargo).size < @room)
+  claim (result is :refused)
+    == (not is_new
+      or ((old @cargo).size == @room
+        and every held in old @cargo { score_for(known, held.destination) >= wanted }))
+  claim if result is :refused { identical(self, old self) } else { @cargo.last() == old message }
+
+  // **Eviction.** What's evicted has the lowest score of all, which is below the newcomer's.
+  claim if result is :replaced(evicted) {
+    score_for(known, evicted.destination) < wanted and every held in old @cargo {
+      score_for(known, evicted.destination) <= score_for(known, held.destination)
+    }
+  }
+
+  // Nothing else is lost.
+  claim every held in old @cargo { @cargo.has(held) or result == :replaced(held) }
+
+  if @holds(message.id) or has_receipt(@receipts, message.id) { return :refused }
+  if @cargo.size < @room {
+    @cargo.push(message)
+    return :stowed
+  }
+
+  // Of equals, the one that came first goes, since it has had the most chances to be passed on.
+  weakest = @cargo.find_min_by(held => score_for(known, held.destination)) else return :refused
+  if score_for(known, @cargo[weakest].destination) >= score_for(known, message.destination) {
+    return :refused
+  }
+
+  evicted = @cargo.remove(weakest)
+  @cargo.push(message)
+  :replaced(evicted)
+}
+
+// Adds these receipts, drops the messages that they're for, and returns those messages.
+pub fn Mailbag.add_receipts(edit self, receipts: Receipts) -> List<Message> {
+  claim every id: MessageId {
+    has_receipt(@receipts, id) == (has_receipt(old @receipts, id) or has_receipt(receipts, id))
+  }
+
+  claim every held in old @cargo { @cargo.has(held) or has_receipt(receipts, held.id) }
+
+  dropped = @select(message => has_receipt(receipts, message.id))
+  @own.retain(message => not has_receipt(receipts, message.id))
+  @cargo.retain(message => not has_receipt(receipts, message.id))
+  @receipts.add_all(receipts)
+  dropped
+}
