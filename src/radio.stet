@@ -1,0 +1,159 @@
+// The rules that each radio follows. It knows only its own state and the packets that reach it, and
+// any packet may be lost.
+//
+// Two linked radios each send a Hello, which is answered with the messages that are addressed to
+// its sender. Once they've both learned from that, each sends a Summary, which is answered with the
+// messages that its sender would carry better.
+import bitset { BitSet }
+import ./mailbag { Mailbag, Receipts, has_receipt }
+import ./messages { Hop, Message, MessageId }
+import ./minutes { Minute }
+import ./score_book { RadioId, ScoreBook, Scores, score_for }
+import ./scores { Score }
+
+pub data Hello { from: RadioId, known: Scores, receipts: Receipts }
+pub data Summary { from: RadioId, known: Scores, held: Set<MessageId> }
+pub data Transfer { giver: RadioId, giver_score: Score, message: Message }
+
+// What a Hello changed.
+pub data Heard { is_new_meeting: Bool, has_learned: Bool, dropped: List<Message> }
+
+// What became of a Transfer.
+pub type Arrival = delivered | carried(hop: Hop, evicted: Message?) | refused
+
+pub type Radio { pub readonly id: RadioId, pub readonly book: ScoreBook, pub readonly bag: Mailbag }
+
+pub fn Radio.new(id: RadioId, room: Size) -> Radio {
+  Radio { id, book: ScoreBook(id), bag: Mailbag(room) }
+}
+
+pub fn Radio.advance_to(edit self, now: Minute) { @book.advance_to(now) }
+pub fn Radio.link_up(edit self, peer: RadioId) { @book.link_up(peer) }
+pub fn Radio.link_down(edit self, peer: RadioId) { @book.link_down(peer) }
+
+pub fn Radio.write(edit self, id: MessageId, destination: RadioId) {
+  @bag.write(Message { id, destination })
+}
+
+pub fn Radio.hello(self) -> Hello {
+  Hello { from: @id, known: @book.known, receipts: @bag.receipts }
+}
+
+pub fn Radio.hear(edit self, hello: Hello) -> Heard {
+  // A radio knows every receipt that it has been told of.
+  claim every id: MessageId {
+    has_receipt(@bag.receipts, id)
+      == (has_receipt(old @bag.receipts, id) or has_receipt(hello.receipts, id))
+  }
+
+  is_new_meeting = @book.count_meeting(hello.from)
+  has_borrowed = @book.borrow(hello.from, hello.known)
+  has_new_receipts = not @bag.receipts.has_all(hello.receipts)
+  dropped = @hear_receipts(hello.receipts)
+  Heard { is_new_meeting, has_learned: is_new_meeting or has_borrowed or has_new_receipts, dropped }
+}
+
+// Returns the messages that the receipts made this radio drop.
+pub fn Radio.hear_receipts(edit self, receipts: Receipts) -> List<Message> {
+  @bag.add_receipts(receipts)
+}
+
+fn Radio.transfer(self, message: Message) -> Transfer {
+  Transfer { giver: @id, giver_score: @book.score(message.destination), message }
+}
+
+// Returns the answer to a Hello from `peer`.
+pub fn Radio.deliveries(self, peer: RadioId) -> List<Transfer> {
+  claim every sent in result {
+    sent.message.destination == peer and not has_receipt(@bag.receipts, sent.message.id)
+  }
+
+  // None is held back.
+  claim every message in @bag.own + @bag.cargo {
+    if message.destination == peer { result.has(@transfer(message)) }
+  }
+
+  @bag.select(message => message.destination == peer).map(message => @transfer(message))
+}
+
+pub fn Radio.summary(self) -> Summary {
+  Summary { from: @id, known: @book.known, held: @bag.held_ids() }
+}
+
+// Returns the answer to a Summary.
+pub fn Radio.offers(self, peer: Summary) -> List<Transfer> {
+  // **Better carriers.** Only a strictly better carrier is offered a copy, and it's told the
+  // giver's real score. Nothing is offered once its receipt is known.
+  claim every sent in result {
+    score_for(peer.known, sent.message.destination) > @book.score(sent.message.destination)
+      and sent.giver_score == @book.score(sent.message.destination)
+      and not has_receipt(@bag.receipts, sent.message.id)
+  }
+
+  // A better carrier is offered every message that it lacks.
+  claim every message in @bag.own + @bag.cargo {
+    if score_for(peer.known, message.destination) > @book.score(message.destination)
+        and not peer.held.has(message.id) {
+      result.has(@transfer(message))
+    }
+  }
+
+  wanted = @bag.select(message => {
+    score_for(peer.known, message.destination) > @book.score(message.destination)
+      and not peer.held.has(message.id)
+  })
+
+  wanted.map(message => @transfer(message))
+}
+
+// The taker compares the scores again, since its Summary may have been out of date.
+pub fn Radio.receive(edit self, transfer: Transfer) -> Arrival {
+  spec id = transfer.message.id
+  spec destination = transfer.message.destination
+
+  // A message is delivered only to its destination, and only once.
+  claim (result is :delivered) == (destination == @id and not has_receipt(old @bag.receipts, id))
+  claim every other: MessageId {
+    has_receipt(@bag.receipts, other)
+      == (has_receipt(old @bag.receipts, other) or (other == id and result is :delivered))
+  }
+
+  // A carrier takes a copy only with the better score, and adds both scores to the copy's path.
+  claim if result is :carried(hop, _) {
+    hop.taker == @id
+      and hop.taker_score == @book.score(destination)
+      and hop.giver == transfer.giver
+      and hop.giver_score == transfer.giver_score
+      and hop.taker_score > hop.giver_score
+      and @bag.cargo.last() is some(kept)
+      and kept.id == id
+      and kept.path == transfer.message.path + [hop]
+  }
+
+  claim if result is :refused { identical(self, old self) }
+  claim if has_receipt(old @bag.receipts, id) { result is :refused }
+
+  message = transfer.message
+  if has_receipt(@bag.receipts, message.id) { return :refused }
+  if message.destination == @id {
+    _ = @bag.add_receipts(BitSet.of([Int(message.id)]))
+    return :delivered
+  }
+
+  taker_score = @book.score(message.destination)
+  if taker_score <= transfer.giver_score { return :refused }
+
+  hop = Hop {
+    at: @book.now,
+    giver: transfer.giver,
+    giver_score: transfer.giver_score,
+    taker: @id,
+    taker_score,
+  }
+
+  match @bag.stow(Message { ..message, path: message.path + [hop] }, @book.known) {
+    :stowed => :carried(hop, none)
+    :replaced(evicted) => :carried(hop, evicted)
+    :refused => :refused
+  }
+}
