@@ -1,0 +1,111 @@
+// Reads a season file, which lists the radios and what happens to them. README.md has the format.
+import ./minutes { Minute }
+import ./score_book { RadioId }
+
+const default_room = 20
+
+pub data RadioSetup { name: Text, room: Size }
+
+// Two different radios, in the order that they were declared.
+pub data Pair { first: RadioId, second: RadioId } where first < second
+
+pub data Contact { pair: Pair, until: Minute }
+pub data Letter { from: RadioId, to: RadioId, text: Text }
+
+pub type Action = meet(Contact) | send(Letter)
+
+pub data Event { at: Minute, action: Action }
+
+// A RadioId is a position in `radios`. The events are in the order that they happen.
+pub data Season { radios: List<RadioSetup> = [], events: List<Event> = [] }
+
+pub fn Season.name(self, radio: RadioId) -> Str { @radios[Int(radio)].name }
+
+pub data BadLine { number: Int, problem: Text }
+
+data Problem { text: Text }
+
+fn expected(what: Str) -> Problem { Problem { text: "expected {what}" } }
+
+type Parser { season: Season = Season {}, ids: Map<Text, RadioId> = Map() }
+
+pub fn parse(input: Str) -> Season {
+  var parser = Parser {}
+  for index, line in input.trim_prefix("\u{feff}").lines() {
+    parser.add_line(line) catch e { fail BadLine { number: index + 1, problem: e.text } }
+  }
+
+  var season = take parser.season
+  season.events.sort_by(event => event.at)
+  season
+}
+
+fn Parser.add_line(edit self, line: Str) {
+  if line.trim().starts_with("#") { return }
+
+  // Names and texts are printed later, so they mustn't be able to control a terminal.
+  if line.chars.any(c => c != '\t' and c.is_unsafe_to_print()) {
+    fail Problem { text: "the line has a control character" }
+  }
+
+  words = line.words().list()
+  match words {
+    [] => {}
+    ["radio", ..] => @add_radio(words[1..])
+    [day, time, verb, ..] => {
+      at = minutes.parse(day, time) else fail expected("a day and a time, as in 1 06:30")
+      @season.events.push(Event { at, action: @action(at, verb, words[3..]) })
+    }
+    else => fail expected("radio NAME, or DAY HH:MM and what happens")
+  }
+}
+
+fn Parser.add_radio(edit self, words: [Str]) {
+  setup = match words {
+    [name] => RadioSetup { name, room: default_room }
+    [name, "room", count] => RadioSetup {
+      name,
+      room: parse_room(count) else fail expected("a number of messages after room"),
+    }
+    else => fail expected("radio NAME [room COUNT]")
+  }
+
+  if @ids.has(setup.name) {
+    fail Problem { text: "radio {setup.name} is already declared" }
+  }
+
+  @ids[setup.name] = RadioId(@season.radios.size)
+  @season.radios.push(setup)
+}
+
+fn parse_room(word: Str) -> Size? { Size.of(try word.parse_digits(10)) }
+
+fn Parser.action(self, at: Minute, verb: Str, words: [Str]) -> Action {
+  match verb {
+    "meet" => {
+      [a, b, length] = words else fail expected("meet RADIO RADIO LENGTH")
+      (one, other) = @two_radios(a, b)
+      pair = Pair { first: min(one, other), second: max(one, other) }
+      :meet(Contact { pair, until: at + parse_length(length) })
+    }
+    "send" => {
+      [a, b, ..] = words else fail expected("send FROM TO [TEXT]")
+      (from, to) = @two_radios(a, b)
+      :send(Letter { from, to, text: words[2..].join(" ") })
+    }
+    else => fail expected("meet or send")
+  }
+}
+
+fn parse_length(word: Str) -> Minute {
+  minutes.parse_length(word) else fail expected("a length, such as 20m, 3h or 2d")
+}
+
+fn Parser.radio(self, name: Str) -> RadioId {
+  @ids.get(name) else fail Problem { text: "radio {name} hasn't been declared" }
+}
+
+fn Parser.two_radios(self, a: Str, b: Str) -> (RadioId, RadioId) {
+  if a == b { fail expected("two different radios") }
+  (@radio(a), @radio(b))
+}

@@ -1,0 +1,56 @@
+const town = RadioId(0)
+const truck = RadioId(1)
+
+test "a season is read, and its events are put in order" {
+  season = parse("""
+    # Comments and blank lines are skipped.
+    radio town
+
+    radio truck room 3
+    2 06:30 meet truck town 20m
+    1 05:00 send truck town  Box #4   is short
+    1 05:00 send town truck
+    """)
+
+  expect season.radios
+    == [RadioSetup { name: "town", room: 20 }, RadioSetup { name: "truck", room: 3 }]
+  expect season.events == [
+    Event { at: 300, action: :send(Letter { from: truck, to: town, text: "Box #4 is short" }) },
+    Event { at: 300, action: :send(Letter { from: town, to: truck, text: "" }) },
+    Event {
+      at: 1830,
+      action: :meet(Contact { pair: Pair { first: town, second: truck }, until: 1850 }),
+    },
+  ]
+}
+
+test "a file that was saved on Windows is read" {
+  expect parse("\u{feff}radio town\r\nradio truck\r\n").radios.size == 2
+}
+
+// Returns what's wrong with a line that follows the declarations of a and b.
+fn problem_with(line: Str) -> Text {
+  _ = parse("radio a\nradio b\n{line}") catch e {
+    expect e.number == 3
+    return e.problem
+  }
+
+  "nothing"
+}
+
+test problem_with {
+  "radio a"                               => "radio a is already declared"
+  "radio c d"                             => "expected radio NAME [room COUNT]"
+  "radio c room -1"                       => "expected a number of messages after room"
+  "hello"                                 => "expected radio NAME, or DAY HH:MM and what happens"
+  "1 25:00 meet a b 5m"                   => "expected a day and a time, as in 1 06:30"
+  "1 06:00 greet a b"                     => "expected meet or send"
+  "1 06:00 meet a b"                      => "expected meet RADIO RADIO LENGTH"
+  "1 06:00 meet a b 0m"                   => "expected a length, such as 20m, 3h or 2d"
+  "1 06:00 meet a a 5m"                   => "expected two different radios"
+  "1 06:00 meet a c 5m"                   => "radio c hasn't been declared"
+  "1 06:00 send a"                        => "expected send FROM TO [TEXT]"
+  "1 06:00 send b b"                      => "expected two different radios"
+  "1 06:00 send a b \u{1b}"               => "the line has a control character"
+  "4294967295 23:59 meet a b 4294967295d" => "nothing"
+}
