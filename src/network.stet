@@ -1,0 +1,158 @@
+// The simulated network, which carries packets between linked radios once a minute. It makes no
+// routing decisions.
+import ./journal { Delivery, Eviction, Journal }
+import ./messages { Message }
+import ./minutes { Minute }
+import ./radio { Radio, Transfer }
+import ./score_book { RadioId }
+import ./season { Letter, Pair, RadioSetup }
+
+pub data Link { pair: Pair }
+
+// One direction of a link: `asker` sends a Hello or a Summary, and `giver` answers with messages.
+data Channel { asker: RadioId, giver: RadioId }
+
+pub type Network {
+  pub readonly now: Minute = 0,
+  pub readonly radios: List<Radio>,
+  pub readonly journal: Journal = Journal {},
+  links: List<Link> = [],
+
+  // An exchange between two radios that have no news would change nothing, so it's skipped. This
+  // has the last minute in which each radio's links still need one.
+  news_until: List<Minute>,
+}
+
+pub fn Network.new(setups: [RadioSetup]) -> Network {
+  Network {
+    radios: List.filled_by(setups.size, index => Radio(RadioId(index), setups[index].room)),
+    news_until: List.filled(setups.size, Minute(0)),
+  }
+}
+
+fn Network.radio(self, id: RadioId) -> edit Radio { @radios[Int(id)] }
+
+// Some of the radio's links may have had this minute's exchange already, so news lasts for the
+// next.
+fn Network.mark_news(edit self, id: RadioId) { @news_until[Int(id)] = @now + 1 }
+
+fn Network.has_news(self, pair: Pair, at: Minute) -> Bool {
+  @news_until[Int(pair.first)] >= at or @news_until[Int(pair.second)] >= at
+}
+
+// Returns the next minute in which an exchange could change something, if no event comes first.
+pub fn Network.next_exchange(self) -> Minute? {
+  if @links.is_empty() { return none }
+  if @links.any(link => @has_news(link.pair, @now + 1)) { return @now + 1 }
+  (@now / minutes.per_hour + 1) * minutes.per_hour
+}
+
+pub fn Network.advance_to(edit self, now: Minute) {
+  have_scores_faded = now / minutes.per_hour > @now / minutes.per_hour
+  @now = now
+  for index in 0..@radios.size {
+    @radios[index].advance_to(now)
+    if have_scores_faded { @mark_news(RadioId(index)) }
+  }
+}
+
+// Makes these the only links, and tells the radios at both ends of each one that comes or goes.
+pub fn Network.set_links(edit self, take links: List<Link>) {
+  before = Set.of(@links.map(link => link.pair))
+  after = Set.of(links.map(link => link.pair))
+  for pair in before.difference(after) {
+    @radio(pair.first).link_down(pair.second)
+    @radio(pair.second).link_down(pair.first)
+  }
+
+  for pair in after.difference(before) {
+    @radio(pair.first).link_up(pair.second)
+    @radio(pair.second).link_up(pair.first)
+    @mark_news(pair.first)
+  }
+
+  // The order of a season's meetings in its file mustn't change what happens.
+  links.sort_by(link => (link.pair.first, link.pair.second))
+  @links = links
+}
+
+pub fn Network.write(edit self, letter: Letter) {
+  id = @journal.begin_story(@now, letter)
+  @radio(letter.from).write(id, letter.to)
+  @mark_news(letter.from)
+}
+
+// Runs this minute's traffic. All the greetings come first, so that a message isn't copied when it
+// could be delivered, and every handoff is decided by scores that include this minute's meetings.
+pub fn Network.exchange(edit self) {
+  @each_channel((edit network, channel) => network.greet(channel))
+
+  // Every offer is made before any arrives, so a copy goes one hop in a minute.
+  var in_flight = List<(RadioId, Transfer)>()
+  @each_channel((edit network, channel) => {
+    for transfer in network.offers(channel) { in_flight.push((channel.asker, transfer)) }
+  })
+
+  for (taker, transfer) in in_flight { @hand_over(taker, transfer) }
+}
+
+fn Network.each_channel(edit self, visit: fn(edit Network, Channel)) {
+  for link in copy @links {
+    Pair { first, second } = link.pair
+    for (asker, giver) in [(first, second), (second, first)] {
+      if @has_news(link.pair, @now) { visit(edit self, Channel { asker, giver }) }
+    }
+  }
+}
+
+fn Network.greet(edit self, channel: Channel) {
+  Channel { asker, giver } = channel
+  hello = @radio(asker).hello()
+  heard = @radio(giver).hear(hello)
+  if heard.is_new_meeting { @journal.meetings.increment((giver, asker)) }
+  if heard.has_learned { @mark_news(giver) }
+  @record_drops(giver, heard.dropped)
+
+  deliveries = @radio(giver).deliveries(asker)
+  if deliveries.is_empty() { return }
+  for transfer in deliveries { @hand_over(asker, transfer) }
+
+  receipts = copy @radio(asker).bag.receipts
+  dropped = @radio(giver).hear_receipts(receipts)
+  @mark_news(giver)
+  @record_drops(giver, dropped)
+}
+
+fn Network.offers(self, channel: Channel) -> List<Transfer> {
+  @radio(channel.giver).offers(@radio(channel.asker).summary())
+}
+
+fn Network.hand_over(edit self, taker: RadioId, transfer: Transfer) {
+  Transfer { giver, giver_score, message } = transfer
+  match @radio(taker).receive(transfer) {
+    :refused => return
+    :delivered => {
+      delivery = Delivery { giver, giver_score, path: message.path }
+      @journal.record(@now, message.id, :delivered(delivery))
+    }
+    :carried(hop, evicted) => {
+      @journal.record(@now, message.id, :copied(hop))
+      if evicted is some(loser) {
+        eviction = Eviction {
+          radio: taker,
+          score: @radio(taker).book.score(loser.destination),
+          newcomer: message.id,
+          newcomer_score: hop.taker_score,
+        }
+
+        @journal.record(@now, loser.id, :evicted(eviction))
+      }
+    }
+  }
+
+  @mark_news(taker)
+}
+
+fn Network.record_drops(edit self, id: RadioId, dropped: [Message]) {
+  for message in dropped { @journal.record(@now, message.id, :dropped_on_receipt(id)) }
+}

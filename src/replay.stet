@@ -1,0 +1,40 @@
+// Plays a season's events on the network, skipping the minutes in which nothing can happen.
+import ./minutes { Minute }
+import ./network { Link, Network }
+import ./season { Contact, Season }
+
+// The contacts that have begun and haven't ended.
+type Conditions { contacts: List<Contact> = [] }
+
+fn Conditions.expire(edit self, now: Minute) { @contacts.retain(contact => contact.until > now) }
+
+fn Conditions.next_change(self) -> Minute? { @contacts.map(contact => contact.until).min() }
+
+// Contacts between the same two radios that overlap make one link.
+fn Conditions.links(self) -> List<Link> {
+  Set.of(@contacts.map(contact => contact.pair)).map(pair => Link { pair })
+}
+
+// Returns the network as it is when the season's last event has ended.
+pub fn play(season: Season) -> Network {
+  var network = Network(season.radios), conditions = Conditions {}, played = 0
+  loop {
+    next_event = season.events.get(played)?.at
+    upcoming = [next_event, conditions.next_change(), network.next_exchange()]
+    now = upcoming.filter_map(at => at).min() else return network
+
+    network.advance_to(now)
+    conditions.expire(now)
+    while season.events.get(played) is some(event) and event.at == now {
+      match event.action {
+        :meet(contact) => conditions.contacts.push(contact)
+        :send(letter) => network.write(letter)
+      }
+
+      played += 1
+    }
+
+    network.set_links(conditions.links())
+    network.exchange()
+  }
+}

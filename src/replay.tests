@@ -1,0 +1,108 @@
+import ./score_book { RadioId }
+import ./season
+
+const cast = "radio town\nradio truck room 1\nradio camp\nradio pack\n"
+const town = RadioId(0)
+const truck = RadioId(1)
+const camp = RadioId(2)
+const pack = RadioId(3)
+
+fn played(lines: [Str]) -> Network { play(season.parse(cast + lines.join("\n"))) }
+
+// Returns the radios that a message went through before its destination, if it arrived.
+fn Network.carriers(self, message: Int) -> List<RadioId>? {
+  (_, delivery) = try @journal.stories[message].first_delivery()
+  delivery.path.map(hop => hop.taker)
+}
+
+fn Network.held_counts(self) -> List<Int> { @radios.map(radio => radio.bag.held_ids().size) }
+
+test "a truck that has been to the camp takes the mail, and brings the receipt back" {
+  network = played([
+    "1 06:00 meet truck camp 5m",
+    "1 07:00 send town camp",
+    "1 08:00 meet town pack 5m",
+    "1 09:00 meet town truck 5m",
+    "1 10:00 meet truck camp 5m",
+    "1 11:00 meet town truck 5m",
+  ])
+
+  expect network.carriers(0) == [truck]
+  expect network.held_counts() == [0, 0, 0, 0]
+  expect network.now == 11 * 60 + 5
+}
+
+test "a borrowed score draws a message to a carrier that has never met the camp" {
+  network = played([
+    "1 06:00 meet pack camp 5m",
+    "1 07:00 meet truck pack 5m",
+    "1 08:00 send town camp",
+    "1 09:00 meet town truck 5m",
+    "1 10:00 meet truck pack 5m",
+    "1 11:00 meet pack camp 5m",
+  ])
+
+  expect network.carriers(0) == [truck, pack]
+}
+
+test "a message that's written during a meeting goes at once" {
+  network = played(["1 06:00 meet town camp 3h", "1 07:17 send town camp"])
+  expect network.journal.stories[0].first_delivery() is some((at, _)) and at == 7 * 60 + 17
+}
+
+test "a link that's up for months is still a way to the camp" {
+  network = played([
+    "1 06:00 meet pack camp 100d",
+    "1 06:00 meet truck pack 100d",
+    "90 07:00 send town camp",
+    "90 08:00 meet town truck 1m",
+  ])
+
+  expect network.carriers(0) == [truck, pack]
+}
+
+test "flickering and overlapping contacts are one meeting" {
+  network = played([
+    "1 06:00 meet town truck 1m",
+    "1 06:11 meet truck town 30m",
+    "1 06:12 meet town truck 1m",
+    "1 06:51 meet town truck 1m",
+  ])
+
+  expect network.journal.meetings == Map.of_pairs([((town, truck), 1), ((truck, town), 1)])
+  expect network.radios[0].book.score(truck) == 3000
+}
+
+test "a full truck evicts the message that it's less likely to deliver" {
+  network = played([
+    "1 05:00 meet truck pack 5m",
+    "1 06:00 meet truck camp 5m",
+    "1 07:00 send town pack",
+    "1 08:00 send town camp",
+    "1 09:00 meet town truck 5m",
+    "1 10:00 meet truck pack 5m",
+    "1 11:00 meet truck camp 5m",
+  ])
+
+  expect network.carriers(0) is none and network.carriers(1) == [truck]
+  expect network.held_counts() == [2, 0, 0, 0]
+}
+
+test "a carrier that has the receipt isn't given the message again" {
+  network = played([
+    "1 05:00 meet truck camp 5m",
+    "1 06:00 send town camp",
+    "1 07:00 meet town truck 5m",
+    "1 08:00 meet truck camp 5m",
+    "1 09:00 meet pack camp 5m",
+    "1 10:00 meet town pack 5m",
+  ])
+
+  expect network.journal.stories[0].entries.count(entry => entry.happening is :copied(_)) == 1
+  expect network.held_counts() == [0, 0, 0, 0]
+}
+
+test "an empty season, and one far in the future, end at once" {
+  expect play(season.parse("")).now == 0
+  expect played(["1 06:00 send town camp", "4000000000 06:00 meet town camp 1m"]).carriers(0) == []
+}
