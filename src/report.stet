@@ -1,0 +1,116 @@
+// Turns a played season into the text that the command prints.
+import unicode
+import ./journal { Delivery, Happening, Story }
+import ./messages { MessageId }
+import ./minutes
+import ./network { Network }
+import ./score_book { RadioId }
+import ./scores { Score }
+import ./season { Season }
+
+// People count messages from 1.
+fn number(id: MessageId) -> Int { Int(id) + 1 }
+
+fn scored(season: Season, radio: RadioId, score: Score) -> Text { "{season.name(radio)} ({score})" }
+
+// Returns a paragraph for each message, and then the totals.
+pub fn messages_text(season: Season, network: Network) -> Text {
+  var text = ""
+  for index, story in network.journal.stories {
+    text.add(story_text(season, network, MessageId(index), story))
+    text.add("\n")
+  }
+
+  text + totals_text(network.journal.stories)
+}
+
+fn story_text(season: Season, network: Network, id: MessageId, story: Story) -> Text {
+  writer = season.name(story.letter.from)
+  var text = "Message {number(id)}, {writer} to {season.name(story.letter.to)}"
+  if not story.letter.text.is_empty() { text.add(": {story.letter.text}") }
+
+  arrival = story.first_delivery()
+  if arrival is some((at, delivery)) {
+    took = minutes.length_text(at - story.written_at)
+    text.add("\n  Delivered in {took} by {path_text(season, story, delivery)}\n")
+  } else {
+    text.add("\n  Not delivered, and {holders_text(season, network, id)}\n")
+  }
+
+  text.add("    day {minutes.text(story.written_at)}  written on {writer}\n")
+  for entry in story.entries {
+    is_on_path = arrival is some((at, delivery)) and match entry.happening {
+      :copied(hop) => delivery.path.has(hop)
+      :delivered(_) => entry.at == at
+      else => false
+    }
+
+    mark = if is_on_path { "*" } else { " " }
+    text.add("  {mark} day {minutes.text(entry.at)}  {happening_text(season, entry.happening)}\n")
+  }
+
+  text
+}
+
+fn path_text(season: Season, story: Story, delivery: Delivery) -> Text {
+  radios = delivery.path.map(hop => hop.giver) + [delivery.giver, story.letter.to]
+  radios.map(radio => Text(season.name(radio))).join(" > ")
+}
+
+fn holders_text(season: Season, network: Network, id: MessageId) -> Text {
+  var names = List<Str>()
+  for radio in network.radios {
+    if radio.bag.holds(id) { names.push(season.name(radio.id)) }
+  }
+
+  "still held by {names.join(", ")}"
+}
+
+fn happening_text(season: Season, happening: Happening) -> Text {
+  match happening {
+    :copied(hop) => {
+      giver = scored(season, hop.giver, hop.giver_score)
+      "{giver} copied it to {scored(season, hop.taker, hop.taker_score)}"
+    }
+    :delivered(delivery) => "{scored(season, delivery.giver, delivery.giver_score)} delivered it"
+    :evicted(eviction) => {
+      newcomer = "message {number(eviction.newcomer)} ({eviction.newcomer_score})"
+      "{scored(season, eviction.radio, eviction.score)} evicted it for {newcomer}"
+    }
+    :dropped_on_receipt(radio) => "{season.name(radio)} got the receipt and dropped it"
+  }
+}
+
+fn totals_text(stories: [Story]) -> Text {
+  var waits = List<Int>(), handoffs = 0, evictions = 0
+  for story in stories {
+    if story.first_delivery() is some((at, _)) { waits.push(at - story.written_at) }
+    handoffs += story.entries.count(entry => entry.happening is :copied(_))
+    evictions += story.entries.count(entry => entry.happening is :evicted(_))
+  }
+
+  var text = "Delivered {waits.size.with_commas()} of {stories.size.with_noun("message")}"
+  if waits.sorted().get((waits.size - 1) / 2) is some(median) {
+    text.add(", with a median wait of {minutes.length_text(median)}")
+  }
+
+  text + ". {handoffs.with_noun("handoff")} to carriers, {evictions.with_noun("eviction")}.\n"
+}
+
+// Returns a table with a row for each radio, and a column for each radio that it might reach.
+pub fn scores_text(season: Season, network: Network) -> Text {
+  var rows: List<List<Text>> = [[""] + season.radios.map(setup => setup.name)]
+  for radio in network.radios {
+    cells = network.radios.map(other => {
+      if other.id == radio.id { return "-" }
+      meetings = network.journal.meetings.get((radio.id, other.id)) else 0
+      "{radio.book.score(other.id)} ({meetings})"
+    })
+
+    rows.push([Text(season.name(radio.id))] + cells)
+  }
+
+  alignments = [unicode.Align.left] + List.filled(season.radios.size, unicode.Align.right)
+  heading = "Each row's score (and meetings) for each column, at day {minutes.text(network.now)}:\n"
+  heading + unicode.format_table(rows, alignments)
+}
