@@ -9,7 +9,8 @@ import ./season
 // Plays a season of meetings between radios, and shows how each message traveled.
 data Options {
   file: cli.FileOrDash,
-  scores: Bool,  // also print every radio's scores at the end of the season
+  scores: Bool,   // also print every radio's scores at the end of the season
+  seed: Int = 1,  // decides which packets a lossy link loses
 }
 
 Options is cli.Cli { file as "SEASON" }
@@ -19,7 +20,7 @@ type NotUtf8 {}
 fn play(options: Options) -> Text {
   bytes = io.reader_or_stdin(options.file.path()).read_all()
   given = season.parse(bytes.utf8() else fail NotUtf8 {})
-  network = replay.play(given)
+  network = replay.play(given, options.seed)
   var text = report.messages_text(given, network)
   if options.scores { text.add("\n" + report.scores_text(given, network)) }
   text

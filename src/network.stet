@@ -1,31 +1,34 @@
-// The simulated network, which carries packets between linked radios once a minute. It makes no
-// routing decisions.
+// The simulated network, which carries packets between linked radios once a minute, and loses
+// some. It makes no routing decisions.
+import random
 import ./journal { Delivery, Eviction, Journal }
 import ./messages { Message }
 import ./minutes { Minute }
 import ./radio { Radio, Transfer }
 import ./score_book { RadioId }
-import ./season { Letter, Pair, RadioSetup }
+import ./season { Letter, Pair, Percent, RadioSetup }
 
-pub data Link { pair: Pair }
+pub data Link { pair: Pair, loss: Percent }
 
 // One direction of a link: `asker` sends a Hello or a Summary, and `giver` answers with messages.
-data Channel { asker: RadioId, giver: RadioId }
+data Channel { asker: RadioId, giver: RadioId, loss: Percent }
 
 pub type Network {
   pub readonly now: Minute = 0,
   pub readonly radios: List<Radio>,
   pub readonly journal: Journal = Journal {},
   links: List<Link> = [],
+  rng: random.Rng,
 
   // An exchange between two radios that have no news would change nothing, so it's skipped. This
   // has the last minute in which each radio's links still need one.
   news_until: List<Minute>,
 }
 
-pub fn Network.new(setups: [RadioSetup]) -> Network {
+pub fn Network.new(setups: [RadioSetup], seed: Int) -> Network {
   Network {
     radios: List.filled_by(setups.size, index => Radio(RadioId(index), setups[index].room)),
+    rng: random.new(seed),
     news_until: List.filled(setups.size, Minute(0)),
   }
 }
@@ -38,6 +41,13 @@ fn Network.mark_news(edit self, id: RadioId) { @news_until[Int(id)] = @now + 1 }
 
 fn Network.has_news(self, pair: Pair, at: Minute) -> Bool {
   @news_until[Int(pair.first)] >= at or @news_until[Int(pair.second)] >= at
+}
+
+// Decides whether one packet is lost. If it is, the link tries again in the next minute.
+fn Network.loses_packet(edit self, channel: Channel) -> Bool {
+  is_lost = channel.loss > 0 and @rng.below(100) < channel.loss
+  if is_lost { @mark_news(channel.asker) }
+  is_lost
 }
 
 // Returns the next minute in which an exchange could change something, if no event comes first.
@@ -90,7 +100,9 @@ pub fn Network.exchange(edit self) {
   // Every offer is made before any arrives, so a copy goes one hop in a minute.
   var in_flight = List<(RadioId, Transfer)>()
   @each_channel((edit network, channel) => {
-    for transfer in network.offers(channel) { in_flight.push((channel.asker, transfer)) }
+    for transfer in network.offers(channel) {
+      if not network.loses_packet(channel) { in_flight.push((channel.asker, transfer)) }
+    }
   })
 
   for (taker, transfer) in in_flight { @hand_over(taker, transfer) }
@@ -100,13 +112,14 @@ fn Network.each_channel(edit self, visit: fn(edit Network, Channel)) {
   for link in copy @links {
     Pair { first, second } = link.pair
     for (asker, giver) in [(first, second), (second, first)] {
-      if @has_news(link.pair, @now) { visit(edit self, Channel { asker, giver }) }
+      if @has_news(link.pair, @now) { visit(edit self, Channel { asker, giver, loss: link.loss }) }
     }
   }
 }
 
 fn Network.greet(edit self, channel: Channel) {
-  Channel { asker, giver } = channel
+  Channel { asker, giver, .. } = channel
+  if @loses_packet(channel) { return }
   hello = @radio(asker).hello()
   heard = @radio(giver).hear(hello)
   if heard.is_new_meeting { @journal.meetings.increment((giver, asker)) }
@@ -115,15 +128,19 @@ fn Network.greet(edit self, channel: Channel) {
 
   deliveries = @radio(giver).deliveries(asker)
   if deliveries.is_empty() { return }
-  for transfer in deliveries { @hand_over(asker, transfer) }
+  for transfer in deliveries {
+    if not @loses_packet(channel) { @hand_over(asker, transfer) }
+  }
 
+  if @loses_packet(channel) { return }
   receipts = copy @radio(asker).bag.receipts
   dropped = @radio(giver).hear_receipts(receipts)
   @mark_news(giver)
   @record_drops(giver, dropped)
 }
 
-fn Network.offers(self, channel: Channel) -> List<Transfer> {
+fn Network.offers(edit self, channel: Channel) -> List<Transfer> {
+  if @loses_packet(channel) { return [] }
   @radio(channel.giver).offers(@radio(channel.asker).summary())
 }
 

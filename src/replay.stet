@@ -1,7 +1,7 @@
 // Plays a season's events on the network, skipping the minutes in which nothing can happen.
 import ./minutes { Minute }
 import ./network { Link, Network }
-import ./season { Contact, Season }
+import ./season { Contact, Pair, Percent, Season }
 
 // The contacts that have begun and haven't ended.
 type Conditions { contacts: List<Contact> = [] }
@@ -10,14 +10,21 @@ fn Conditions.expire(edit self, now: Minute) { @contacts.retain(contact => conta
 
 fn Conditions.next_change(self) -> Minute? { @contacts.map(contact => contact.until).min() }
 
-// Contacts between the same two radios that overlap make one link.
+// Contacts between the same two radios that overlap make one link, as good as the best of them.
 fn Conditions.links(self) -> List<Link> {
-  Set.of(@contacts.map(contact => contact.pair)).map(pair => Link { pair })
+  var losses = Map<Pair, Percent>()
+  for contact in @contacts {
+    edit loss = losses.get_or_insert(contact.pair, contact.loss)
+    loss = min(loss, contact.loss)
+  }
+
+  losses.map((pair, loss) => Link { pair, loss })
 }
 
-// Returns the network as it is when the season's last event has ended.
-pub fn play(season: Season) -> Network {
-  var network = Network(season.radios), conditions = Conditions {}, played = 0
+// Returns the network as it is when the season's last event has ended. The seed decides which
+// packets are lost.
+pub fn play(season: Season, seed: Int) -> Network {
+  var network = Network(season.radios, seed), conditions = Conditions {}, played = 0
   loop {
     next_event = season.events.get(played)?.at
     upcoming = [next_event, conditions.next_change(), network.next_exchange()]

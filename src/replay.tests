@@ -7,7 +7,9 @@ const truck = RadioId(1)
 const camp = RadioId(2)
 const pack = RadioId(3)
 
-fn played(lines: [Str]) -> Network { play(season.parse(cast + lines.join("\n"))) }
+fn played(lines: [Str], seed: Int = 1) -> Network {
+  play(season.parse(cast + lines.join("\n")), seed)
+}
 
 // Returns the radios that a message went through before its destination, if it arrived.
 fn Network.carriers(self, message: Int) -> List<RadioId>? {
@@ -103,6 +105,26 @@ test "a carrier that has the receipt isn't given the message again" {
 }
 
 test "an empty season, and one far in the future, end at once" {
-  expect play(season.parse("")).now == 0
+  expect play(season.parse(""), 1).now == 0
   expect played(["1 06:00 send town camp", "4000000000 06:00 meet town camp 1m"]).carriers(0) == []
+}
+
+test "a lossy link keeps trying, delivers once and is still one meeting" (seed: Int) {
+  lines = [
+    "1 00:00 meet truck camp 1h",
+    "1 02:00 send town camp",
+    "1 03:00 meet town truck 12h loss 60%",
+    "1 16:00 meet truck camp 12h loss 60%",
+  ]
+
+  network = played(lines, seed)
+  expect network.carriers(0) == [truck] and network.held_counts() == [1, 0, 0, 0]
+  expect network.journal.stories[0].entries.size == 3  // It's copied, delivered and dropped.
+  expect network.journal.meetings.get((town, truck)) == 1
+}
+
+test "a link that loses everything carries nothing, unless a better one overlaps it" {
+  dead = ["1 05:00 send town camp", "1 06:00 meet town camp 1h loss 100%"]
+  expect played(dead).carriers(0) is none and played(dead).journal.meetings.is_empty()
+  expect played(dead + ["1 06:30 meet town camp 1m"]).carriers(0) == []
 }

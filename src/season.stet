@@ -9,7 +9,10 @@ pub data RadioSetup { name: Text, room: Size }
 // Two different radios, in the order that they were declared.
 pub data Pair { first: RadioId, second: RadioId } where first < second
 
-pub data Contact { pair: Pair, until: Minute }
+pub type Percent = Int where 0 <= it <= 100
+
+// `loss` is the chance that each packet is lost.
+pub data Contact { pair: Pair, until: Minute, loss: Percent = 0 }
 pub data Letter { from: RadioId, to: RadioId, text: Text }
 
 pub type Action = meet(Contact) | send(Letter)
@@ -80,13 +83,21 @@ fn Parser.add_radio(edit self, words: [Str]) {
 
 fn parse_room(word: Str) -> Size? { Size.of(try word.parse_digits(10)) }
 
+fn parse_percent(word: Str) -> Percent? {
+  digits = try word.strip_suffix("%")
+  Percent.of(try digits.parse_digits(10))
+}
+
 fn Parser.action(self, at: Minute, verb: Str, words: [Str]) -> Action {
   match verb {
     "meet" => {
-      [a, b, length] = words else fail expected("meet RADIO RADIO LENGTH")
+      ([a, b, length] | [a, b, length, "loss", _]) =
+        words else fail expected("meet RADIO RADIO LENGTH [loss PERCENT]")
+
+      loss = parse_percent(words.get(4) else "0%") else fail expected("a loss from 0% to 100%")
       (one, other) = @two_radios(a, b)
       pair = Pair { first: min(one, other), second: max(one, other) }
-      :meet(Contact { pair, until: at + parse_length(length) })
+      :meet(Contact { pair, until: at + parse_length(length), loss })
     }
     "send" => {
       [a, b, ..] = words else fail expected("send FROM TO [TEXT]")

@@ -7,7 +7,7 @@ test "a season is read, and its events are put in order" {
     radio town
 
     radio truck room 3
-    2 06:30 meet truck town 20m
+    2 06:30 meet truck town 20m loss 30%
     1 05:00 send truck town  Box #4   is short
     1 05:00 send town truck
     """)
@@ -19,7 +19,7 @@ test "a season is read, and its events are put in order" {
     Event { at: 300, action: :send(Letter { from: town, to: truck, text: "" }) },
     Event {
       at: 1830,
-      action: :meet(Contact { pair: Pair { first: town, second: truck }, until: 1850 }),
+      action: :meet(Contact { pair: Pair { first: town, second: truck }, until: 1850, loss: 30 }),
     },
   ]
 }
@@ -45,7 +45,9 @@ test problem_with {
   "hello"                                 => "expected radio NAME, or DAY HH:MM and what happens"
   "1 25:00 meet a b 5m"                   => "expected a day and a time, as in 1 06:30"
   "1 06:00 greet a b"                     => "expected meet or send"
-  "1 06:00 meet a b"                      => "expected meet RADIO RADIO LENGTH"
+  "1 06:00 meet a b"                      => "expected meet RADIO RADIO LENGTH [loss PERCENT]"
+  "1 06:00 meet a b 5m loss 101%"         => "expected a loss from 0% to 100%"
+  "1 06:00 meet a b 5m loss 30"           => "expected a loss from 0% to 100%"
   "1 06:00 meet a b 0m"                   => "expected a length, such as 20m, 3h or 2d"
   "1 06:00 meet a a 5m"                   => "expected two different radios"
   "1 06:00 meet a c 5m"                   => "radio c hasn't been declared"
