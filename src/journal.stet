@@ -15,6 +15,7 @@ pub type Happening =
   | delivered(Delivery)
   | evicted(Eviction)
   | dropped_on_receipt(RadioId)
+  | wiped(RadioId)
 
 pub data Entry { at: Minute, happening: Happening }
 

@@ -92,6 +92,16 @@ pub fn Network.write(edit self, letter: Letter) {
   @mark_news(letter.from)
 }
 
+// Replaces a radio with a new one that knows nothing. Its links drop, as it has to find them again.
+pub fn Network.wipe(edit self, id: RadioId) {
+  @set_links(@links.filter(link => not link.pair.has(id)))
+  for message in @radio(id).bag.held_ids() { @journal.record(@now, message, :wiped(id)) }
+
+  var blank = Radio(id, @radio(id).bag.room)
+  blank.advance_to(@now)
+  @radios[Int(id)] = blank
+}
+
 // Runs this minute's traffic. All the greetings come first, so that a message isn't copied when it
 // could be delivered, and every handoff is decided by scores that include this minute's meetings.
 pub fn Network.exchange(edit self) {

@@ -1,19 +1,25 @@
 // Plays a season's events on the network, skipping the minutes in which nothing can happen.
 import ./minutes { Minute }
 import ./network { Link, Network }
-import ./season { Contact, Pair, Percent, Season }
+import ./season { Contact, Outage, Pair, Percent, Season }
 
-// The contacts that have begun and haven't ended.
-type Conditions { contacts: List<Contact> = [] }
+// The contacts and outages that have begun and haven't ended.
+type Conditions { contacts: List<Contact> = [], outages: List<Outage> = [] }
 
-fn Conditions.expire(edit self, now: Minute) { @contacts.retain(contact => contact.until > now) }
+fn Conditions.expire(edit self, now: Minute) {
+  @contacts.retain(contact => contact.until > now)
+  @outages.retain(outage => outage.until > now)
+}
 
-fn Conditions.next_change(self) -> Minute? { @contacts.map(contact => contact.until).min() }
+fn Conditions.next_change(self) -> Minute? {
+  (@contacts.map(contact => contact.until) + @outages.map(outage => outage.until)).min()
+}
 
 // Contacts between the same two radios that overlap make one link, as good as the best of them.
 fn Conditions.links(self) -> List<Link> {
   var losses = Map<Pair, Percent>()
   for contact in @contacts {
+    if @outages.any(outage => contact.pair.has(outage.radio)) { continue }
     edit loss = losses.get_or_insert(contact.pair, contact.loss)
     loss = min(loss, contact.loss)
   }
@@ -36,6 +42,8 @@ pub fn play(season: Season, seed: Int) -> Network {
       match event.action {
         :meet(contact) => conditions.contacts.push(contact)
         :send(letter) => network.write(letter)
+        :off(outage) => conditions.outages.push(outage)
+        :wipe(radio) => network.wipe(radio)
       }
 
       played += 1

@@ -128,3 +128,40 @@ test "a link that loses everything carries nothing, unless a better one overlaps
   expect played(dead).carriers(0) is none and played(dead).journal.meetings.is_empty()
   expect played(dead + ["1 06:30 meet town camp 1m"]).carriers(0) == []
 }
+
+test "a radio that's off has no links, and keeps its messages" {
+  network = played([
+    "1 05:00 off town 2h",
+    "1 05:30 send town camp",
+    "1 06:00 off town 90m",
+    "1 06:00 meet town camp 3h",
+  ])
+
+  expect network.journal.stories[0].first_delivery() is some((at, _)) and at == 7 * 60 + 30
+}
+
+test "a short outage is a flicker, and a long one ends the meeting" {
+  network = played(["1 06:00 meet town camp 3h", "1 06:30 off camp 10m", "1 07:30 off camp 11m"])
+  expect network.journal.meetings.get((town, camp)) == 2
+}
+
+test "a wiped carrier loses its messages and scores, and the writer's copy still arrives" {
+  network = played([
+    "1 05:00 meet truck camp 5m",
+    "1 06:00 send town camp",
+    "1 07:00 meet town truck 5m",
+    "1 08:00 wipe truck",
+    "1 09:00 meet truck pack 5m",
+    "1 10:00 meet town camp 5m",
+  ])
+
+  expect network.journal.stories[0].entries[1].happening == :wiped(truck)
+  expect network.radios[1].book.score(camp) == 0 and network.carriers(0) == []
+}
+
+test "a wipe during a meeting is a flicker to the other radio, and spares that minute's message" {
+  network = played(["1 06:00 meet town camp 1h", "1 06:30 send town camp", "1 06:30 wipe town"])
+  expect network.carriers(0) == []
+  expect network.journal.meetings == Map.of_pairs([((town, camp), 2), ((camp, town), 1)])
+  expect network.radios[0].book.score(camp) == 3000 and network.radios[2].book.score(town) == 3000
+}

@@ -63,7 +63,7 @@ fn holders_text(season: Season, network: Network, id: MessageId) -> Text {
     if radio.bag.holds(id) { names.push(season.name(radio.id)) }
   }
 
-  "still held by {names.join(", ")}"
+  if names.is_empty() { "no copy is left" } else { "still held by {names.join(", ")}" }
 }
 
 fn happening_text(season: Season, happening: Happening) -> Text {
@@ -78,6 +78,7 @@ fn happening_text(season: Season, happening: Happening) -> Text {
       "{scored(season, eviction.radio, eviction.score)} evicted it for {newcomer}"
     }
     :dropped_on_receipt(radio) => "{season.name(radio)} got the receipt and dropped it"
+    :wiped(radio) => "{season.name(radio)} was wiped and lost it"
   }
 }
 

@@ -9,13 +9,16 @@ pub data RadioSetup { name: Text, room: Size }
 // Two different radios, in the order that they were declared.
 pub data Pair { first: RadioId, second: RadioId } where first < second
 
+pub fn Pair.has(self, radio: RadioId) -> Bool { radio == @first or radio == @second }
+
 pub type Percent = Int where 0 <= it <= 100
 
 // `loss` is the chance that each packet is lost.
 pub data Contact { pair: Pair, until: Minute, loss: Percent = 0 }
 pub data Letter { from: RadioId, to: RadioId, text: Text }
+pub data Outage { radio: RadioId, until: Minute }
 
-pub type Action = meet(Contact) | send(Letter)
+pub type Action = meet(Contact) | send(Letter) | off(Outage) | wipe(RadioId)
 
 pub data Event { at: Minute, action: Action }
 
@@ -39,7 +42,9 @@ pub fn parse(input: Str) -> Season {
   }
 
   var season = take parser.season
-  season.events.sort_by(event => event.at)
+
+  // A wipe comes first in its minute, so it never erases a message that's written in that minute.
+  season.events.sort_by(event => (event.at, event.action is not :wipe(_)))
   season
 }
 
@@ -104,7 +109,15 @@ fn Parser.action(self, at: Minute, verb: Str, words: [Str]) -> Action {
       (from, to) = @two_radios(a, b)
       :send(Letter { from, to, text: words[2..].join(" ") })
     }
-    else => fail expected("meet or send")
+    "off" => {
+      [name, length] = words else fail expected("off RADIO LENGTH")
+      :off(Outage { radio: @radio(name), until: at + parse_length(length) })
+    }
+    "wipe" => {
+      [name] = words else fail expected("wipe RADIO")
+      :wipe(@radio(name))
+    }
+    else => fail expected("meet, send, off or wipe")
   }
 }
 

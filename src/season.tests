@@ -44,7 +44,9 @@ test problem_with {
   "radio c room -1"                       => "expected a number of messages after room"
   "hello"                                 => "expected radio NAME, or DAY HH:MM and what happens"
   "1 25:00 meet a b 5m"                   => "expected a day and a time, as in 1 06:30"
-  "1 06:00 greet a b"                     => "expected meet or send"
+  "1 06:00 greet a b"                     => "expected meet, send, off or wipe"
+  "1 06:00 off a"                         => "expected off RADIO LENGTH"
+  "1 06:00 wipe a b"                      => "expected wipe RADIO"
   "1 06:00 meet a b"                      => "expected meet RADIO RADIO LENGTH [loss PERCENT]"
   "1 06:00 meet a b 5m loss 101%"         => "expected a loss from 0% to 100%"
   "1 06:00 meet a b 5m loss 30"           => "expected a loss from 0% to 100%"
