@@ -1,24 +1,33 @@
-// The command, which reads a season, plays it and prints the report.
+// The command, which plays a season and prints the report, or makes up a season.
 import cli
 import io
 import system
 import ./replay
 import ./report
+import ./sample
 import ./season
 
-// Plays a season of meetings between radios, and shows how each message traveled.
-data Options {
-  file: cli.FileOrDash,
+// Simulates radios that learn who meets whom, and carry messages to remote camps.
+type Command =
+  | play(season: cli.FileOrDash, Play)  // play a season, and show how each message traveled
+  | sample(Sample)                      // print a made-up season
+
+data Play {
   scores: Bool,   // also print every radio's scores at the end of the season
   seed: Int = 1,  // decides which packets a lossy link loses
 }
 
-Options is cli.Cli { file as "SEASON" }
+data Sample {
+  days: u16 = 30,  // how long the season lasts
+  seed: Int = 1,   // decides who meets whom, and when
+}
+
+Command is cli.Cli
 
 type NotUtf8 {}
 
-fn play(options: Options) -> Text {
-  bytes = io.reader_or_stdin(options.file.path()).read_all()
+fn play(file: cli.FileOrDash, options: Play) -> Text {
+  bytes = io.reader_or_stdin(file.path()).read_all()
   given = season.parse(bytes.utf8() else fail NotUtf8 {})
   network = replay.play(given, options.seed)
   var text = report.messages_text(given, network)
@@ -26,13 +35,20 @@ fn play(options: Options) -> Text {
   text
 }
 
+fn run(command: Command) -> Text {
+  match command {
+    :play(file, options) => play(file, options)
+    :sample(options) => sample.season_text(options.days, options.seed)
+  }
+}
+
 fn report_error(exit_code: u8, message: Str) -> u8 {
   io.report(exit_code, "meets: {system.unquoted_line(message)}")
 }
 
 fn main() -> u8 {
-  options = cli.read<Options>("meets") catch e { return cli.report(e) }
-  output = play(options) catch e {
+  command = cli.read<Command>("meets") catch e { return cli.report(e) }
+  output = run(command) catch e {
     return match e {
       season.BadLine(line) => report_error(1, "line {line.number}: {line.problem}")
       NotUtf8(_) => report_error(1, "the season isn't UTF-8 text")

@@ -14,7 +14,7 @@ fn with_tool(scene: fn()) {
 test "the report has each path, the scores behind each handoff and the final scores"
     with scenarios {
   with_tool(() => {
-    expect run_command("season --scores")
+    expect run_command("play season --scores")
       == CommandResult { stdout: first_days_report.utf8_lossy() }
   })
 }
@@ -53,13 +53,13 @@ test "a wipe can lose a message, or let its destination take it again" with scen
     """
 
   with_tool(() => {
-    expect run_command("-", input: input) == CommandResult { stdout }
+    expect run_command("play -", input: input) == CommandResult { stdout }
   })
 }
 
 test "an empty season has only totals" with scenarios {
   with_tool(() => {
-    expect run_command("-", input: "") == CommandResult {
+    expect run_command("play -", input: "") == CommandResult {
       stdout: "Delivered 0 of 0 messages. 0 handoffs to carriers, 0 evictions.\n",
     }
   })
@@ -67,21 +67,31 @@ test "an empty season has only totals" with scenarios {
 
 test "a season that's wrong exits with 1, and one that can't be read with 2" with scenarios {
   with_tool(() => {
-    expect run_command("-", input: "radio a\n1 06:00 send a b\n")
+    expect run_command("play -", input: "radio a\n1 06:00 send a b\n")
       == CommandResult { exit_code: 1, stderr: "meets: line 2: radio b hasn't been declared\n" }
 
     scenarios.write_file("binary", [u8(0xff)])
-    expect run_command("binary")
+    expect run_command("play binary")
       == CommandResult { exit_code: 1, stderr: "meets: the season isn't UTF-8 text\n" }
-    expect run_command("x")
+    expect run_command("play x")
       == CommandResult { exit_code: 2, stderr: "meets: \"x\": no such file or folder\n" }
   })
 }
 
 test "a reader that goes away ends the tool with 141" with scenarios {
   with_tool(() => {
-    process = start_command("season")
+    process = start_command("play season")
     process.close_output()
     expect process.wait_for_exit(1m) == 141
+  })
+}
+
+test "a made-up season can be played" with scenarios {
+  with_tool(() => {
+    made_up = run_command("sample --days 5 --seed 7").stdout
+    expect made_up.starts_with("radio town room 40\n") and made_up.contains("\n5 ")
+    played = run_command("play -", input: made_up)
+    expect played.exit_code == 0 and played.stdout.starts_with("Message 1, ")
+    expect run_command("sample --days -1").exit_code == 2
   })
 }

@@ -3,10 +3,10 @@
 set -eu
 here=$(dirname "$0")
 
-"$PROGRAM" - --scores < "$here/../seasons/first-days.txt" > out
+"$PROGRAM" play - --scores < "$here/../seasons/first-days.txt" > out
 diff "$here/first-days.out" out
 
 code=0
-"$PROGRAM" missing 2> err || code=$?
+"$PROGRAM" play missing 2> err || code=$?
 test "$code" = 2
 grep -q 'no such file or folder' err
