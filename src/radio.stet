@@ -22,6 +22,18 @@ pub data Heard { is_new_meeting: Bool, has_learned: Bool, dropped: List<Message>
 pub type Arrival = delivered | carried(hop: Hop, evicted: Message?) | refused
 
 pub type Radio { pub readonly id: RadioId, pub readonly book: ScoreBook, pub readonly bag: Mailbag }
+  // Nothing that a radio hears can make it forget a receipt, or give up on its own message.
+  claim every method {
+    every id: MessageId {
+      if has_receipt(old @bag.receipts, id) { has_receipt(@bag.receipts, id) }
+    }
+  }
+
+  claim every method {
+    every message in old @bag.own {
+      @bag.own.has(message) or has_receipt(@bag.receipts, message.id)
+    }
+  }
 
 pub fn Radio.new(id: RadioId, room: Size) -> Radio {
   Radio { id, book: ScoreBook(id), bag: Mailbag(room) }
@@ -40,6 +52,9 @@ pub fn Radio.hello(self) -> Hello {
 }
 
 pub fn Radio.hear(edit self, hello: Hello) -> Heard {
+  // However much a radio says, the score for it rises only at the start of a meeting.
+  claim result.is_new_meeting or @book.score(hello.from) == (old @book).score(hello.from)
+
   // A radio knows every receipt that it has been told of.
   claim every id: MessageId {
     has_receipt(@bag.receipts, id)
@@ -128,6 +143,19 @@ pub fn Radio.receive(edit self, transfer: Transfer) -> Arrival {
       and @bag.cargo.last() is some(kept)
       and kept.id == id
       and kept.path == transfer.message.path + [hop]
+  }
+
+  // A better carrier that has room takes any message that's new to it.
+  claim if destination != @id
+      and @book.score(destination) > transfer.giver_score
+      and (old @bag.cargo).size < @bag.room
+      and not (old @bag).holds(id)
+      and not has_receipt(old @bag.receipts, id) {
+    result is :carried(_, none)
+  }
+
+  claim if result is :carried(hop, some(evicted)) {
+    @book.score(evicted.destination) < hop.taker_score
   }
 
   claim if result is :refused { identical(self, old self) }

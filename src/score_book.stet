@@ -51,6 +51,10 @@ pub fn ScoreBook.score(self, destination: RadioId) -> Score { score_for(@known, 
 pub fn ScoreBook.advance_to(edit self, now: Minute) {
   require now >= @now
 
+  // Time alone never raises a score.
+  claim every other: RadioId { @score(other) <= (old self).score(other) }
+  claim @now == now and identical(@meetings, old @meetings)
+
   if now / minutes.per_hour > @now / minutes.per_hour {
     for other in @known.keys() {
       @known[other] = scores.faded(@score(other), hours_apart(@meetings.get(other), @now, now))
