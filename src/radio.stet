@@ -154,8 +154,11 @@ pub fn Radio.receive(edit self, transfer: Transfer) -> Arrival {
     result is :carried(_, none)
   }
 
+  // It evicts by its own scores.
   claim if result is :carried(hop, some(evicted)) {
-    @book.score(evicted.destination) < hop.taker_score
+    @book.score(evicted.destination) < hop.taker_score and every held in old @bag.cargo {
+      @book.score(evicted.destination) <= @book.score(held.destination)
+    }
   }
 
   claim if result is :refused { identical(self, old self) }
