@@ -19,3 +19,21 @@ SPEC.md is a brief, so these were decided here.
    better score for.
 6. My own radio keeps my message until it learns of the delivery, unless the radio is wiped.
 7. The path that's printed is the one that the message took, with the scores that decided each step.
+
+## Other rules
+- Links work both ways, and carry any number of messages in a minute. A copy goes to one more
+  carrier each minute, and a lost packet is tried again in the next.
+- A meeting counts once a radio hears the other, so a link that loses everything raises no score.
+- Contacts between the same two radios that overlap are one link, with the lowest of their losses.
+- Of messages with equally low scores, the one that has been carried longest is evicted. A newcomer
+  that only ties is refused, and refusals aren't reported.
+- Messages and receipts don't expire within a season, which ends when its last event does.
+- Messages are numbered in the order that they're sent, and within a minute in the file's order.
+- A message can be written on a radio that's off. It waits there, and the radio's scores still fade.
+- A wipe comes first in its minute. To a linked radio it's a flicker, but the wiped one counts a new
+  meeting. If its own message comes back to it, it carries that like anyone else's.
+- A wiped destination may take a message again. The report lists that, and counts only the first.
+- Radios that are linked at once greet each other in the order that they were declared.
+- A day or a length has to be below 2^32, and `sample` makes up to 65,535 days. A season takes longer
+  to play for each hour that a link is up, and for each minute that one loses packets.
+- A name is one word. A season with a control character outside a comment is refused.
