@@ -35,10 +35,14 @@ pub type Stowing = stowed | replaced(evicted: Message) | refused
 pub fn Mailbag.new(room: Size) -> Mailbag { Mailbag { room } }
 
 pub fn Mailbag.holds(self, id: MessageId) -> Bool {
+  claim result == any message in @own + @cargo { message.id == id }
+
   @own.any(message => message.id == id) or @cargo.any(message => message.id == id)
 }
 
 pub fn Mailbag.held_ids(self) -> Set<MessageId> {
+  claim every id: MessageId { result.has(id) == @holds(id) }
+
   var ids = Set<MessageId>()
   for message in @own { ids.add(message.id) }
   for message in @cargo { ids.add(message.id) }

@@ -48,6 +48,9 @@ pub fn Radio.write(edit self, id: MessageId, destination: RadioId) {
 }
 
 pub fn Radio.hello(self) -> Hello {
+  claim result.from == @id and identical(result.known, @book.known)
+  claim identical(result.receipts, @bag.receipts)
+
   Hello { from: @id, known: @book.known, receipts: @bag.receipts }
 }
 
@@ -77,39 +80,53 @@ fn Radio.transfer(self, message: Message) -> Transfer {
   Transfer { giver: @id, giver_score: @book.score(message.destination), message }
 }
 
+// Whether this is a message that the radio holds, unchanged, under its own name and with its real
+// score. Claims use this in place of `transfer`, so that a slip there can't change them too.
+spec fn Radio.is_honest(self, sent: Transfer) -> Bool {
+  (@bag.own.has(sent.message) or @bag.cargo.has(sent.message))
+    and sent.giver == @id
+    and sent.giver_score == @book.score(sent.message.destination)
+}
+
 // Returns the answer to a Hello from `peer`.
 pub fn Radio.deliveries(self, peer: RadioId) -> List<Transfer> {
+  claim every sent in result { @is_honest(sent) }
   claim every sent in result {
     sent.message.destination == peer and not has_receipt(@bag.receipts, sent.message.id)
   }
 
   // None is held back.
   claim every message in @bag.own + @bag.cargo {
-    if message.destination == peer { result.has(@transfer(message)) }
+    if message.destination == peer { result.any(sent => sent.message == message) }
   }
 
   @bag.select(message => message.destination == peer).map(message => @transfer(message))
 }
 
 pub fn Radio.summary(self) -> Summary {
+  claim result.from == @id and identical(result.known, @book.known)
+  claim every id: MessageId { result.held.has(id) == @bag.holds(id) }
+
   Summary { from: @id, known: @book.known, held: @bag.held_ids() }
 }
 
 // Returns the answer to a Summary.
 pub fn Radio.offers(self, peer: Summary) -> List<Transfer> {
-  // **Better carriers.** Only a strictly better carrier is offered a copy, and it's told the
-  // giver's real score. Nothing is offered once its receipt is known.
+  claim every sent in result { @is_honest(sent) }
+
+  // **Better carriers.** Only a strictly better carrier is offered a copy. Nothing is offered once
+  // its receipt is known, or to a carrier that has it.
   claim every sent in result {
     score_for(peer.known, sent.message.destination) > @book.score(sent.message.destination)
-      and sent.giver_score == @book.score(sent.message.destination)
       and not has_receipt(@bag.receipts, sent.message.id)
+      and not peer.held.has(sent.message.id)
   }
 
   // A better carrier is offered every message that it lacks.
   claim every message in @bag.own + @bag.cargo {
     if score_for(peer.known, message.destination) > @book.score(message.destination)
         and not peer.held.has(message.id) {
-      result.has(@transfer(message))
+      result.any(sent => sent.message == message)
     }
   }
 
@@ -187,4 +204,13 @@ pub fn Radio.receive(edit self, transfer: Transfer) -> Arrival {
     :replaced(evicted) => :carried(hop, evicted)
     :refused => :refused
   }
+}
+
+// **Between two radios.** A copy is offered exactly when the taker lacks it and its real score
+// beats the giver's.
+pub proof fn offers_follow_real_scores(giver: Radio, taker: Radio, message: Message) {
+  claim giver.offers(taker.summary()).any(sent => sent.message == message)
+    == ((giver.bag.own.has(message) or giver.bag.cargo.has(message))
+      and taker.book.score(message.destination) > giver.book.score(message.destination)
+      and not taker.bag.holds(message.id))
 }

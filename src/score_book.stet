@@ -10,7 +10,11 @@ pub type RadioId = distinct Int where it >= 0
 // A radio that has no entry has a score of 0.
 pub type Scores = Map<RadioId, Score>
 
-pub fn score_for(known: Scores, destination: RadioId) -> Score { known.get(destination) else 0 }
+pub fn score_for(known: Scores, destination: RadioId) -> Score {
+  claim result == if known.has(destination) { known[destination] } else { 0 }
+
+  known.get(destination) else 0
+}
 
 // The latest meeting with one radio, which lasts through any flickers.
 data Meeting {
