@@ -15,6 +15,7 @@ pub type Mailbag {
   pub readonly receipts: Receipts = BitSet.new(),
 }
   claim @cargo.size <= @room
+  claim every method { @room == old @room }
 
   // **Receipts.** No message is held once its receipt is known, and no receipt is forgotten.
   claim every message in @own { not has_receipt(@receipts, message.id) }
@@ -83,6 +84,18 @@ pub fn Mailbag.stow(edit self, take message: Message, known: Scores) -> Stowing 
 
   // Nothing else is lost.
   claim every held in old @cargo { @cargo.has(held) or result == :replaced(held) }
+
+  // The cargo stays in the order that it came, and of equals the first goes.
+  claim if result is :stowed { @cargo == old @cargo + [old message] }
+  claim if result is :replaced(evicted) {
+    any at in 0..(old @cargo).size {
+      (old @cargo)[at] == evicted
+        and @cargo == (old @cargo)[..at] + (old @cargo)[at + 1..] + [old message]
+        and every earlier in (old @cargo)[..at] {
+          score_for(known, earlier.destination) > score_for(known, evicted.destination)
+        }
+    }
+  }
 
   if @holds(message.id) or has_receipt(@receipts, message.id) { return :refused }
   if @cargo.size < @room {

@@ -22,6 +22,8 @@ pub data Heard { is_new_meeting: Bool, has_learned: Bool, dropped: List<Message>
 pub type Arrival = delivered | carried(hop: Hop, evicted: Message?) | refused
 
 pub type Radio { pub readonly id: RadioId, pub readonly book: ScoreBook, pub readonly bag: Mailbag }
+  claim every method { @id == old @id and @bag.room == old @bag.room }
+
   // Nothing that a radio hears can make it forget a receipt, or give up on its own message.
   claim every method {
     every id: MessageId {
@@ -36,6 +38,10 @@ pub type Radio { pub readonly id: RadioId, pub readonly book: ScoreBook, pub rea
   }
 
 pub fn Radio.new(id: RadioId, room: Size) -> Radio {
+  claim result.id == id and result.bag.room == room
+  claim result.bag.own.is_empty() and result.bag.cargo.is_empty() and result.book.known.is_empty()
+  claim every message: MessageId { not has_receipt(result.bag.receipts, message) }
+
   Radio { id, book: ScoreBook(id), bag: Mailbag(room) }
 }
 
@@ -44,6 +50,9 @@ pub fn Radio.link_up(edit self, peer: RadioId) { @book.link_up(peer) }
 pub fn Radio.link_down(edit self, peer: RadioId) { @book.link_down(peer) }
 
 pub fn Radio.write(edit self, id: MessageId, destination: RadioId) {
+  claim @bag.own == old @bag.own + [Message { id, destination, path: [] }]
+  claim identical(@bag.cargo, old @bag.cargo) and identical(@book, old @book)
+
   @bag.write(Message { id, destination })
 }
 
@@ -52,6 +61,14 @@ pub fn Radio.hello(self) -> Hello {
   claim identical(result.receipts, @bag.receipts)
 
   Hello { from: @id, known: @book.known, receipts: @bag.receipts }
+}
+
+// Whether the radio holds what it did before, less just the messages whose receipts it now knows,
+// and `dropped` lists those.
+spec fn Radio.has_dropped_delivered(self, before: Mailbag, dropped: [Message]) -> Bool {
+  @bag.own == before.own.filter(held => not has_receipt(@bag.receipts, held.id))
+    and @bag.cargo == before.cargo.filter(held => not has_receipt(@bag.receipts, held.id))
+    and dropped == (before.own + before.cargo).filter(held => has_receipt(@bag.receipts, held.id))
 }
 
 pub fn Radio.hear(edit self, hello: Hello) -> Heard {
@@ -64,6 +81,8 @@ pub fn Radio.hear(edit self, hello: Hello) -> Heard {
       == (has_receipt(old @bag.receipts, id) or has_receipt(hello.receipts, id))
   }
 
+  claim @has_dropped_delivered(old @bag, result.dropped)
+
   is_new_meeting = @book.count_meeting(hello.from)
   has_borrowed = @book.borrow(hello.from, hello.known)
   has_new_receipts = not @bag.receipts.has_all(hello.receipts)
@@ -73,6 +92,13 @@ pub fn Radio.hear(edit self, hello: Hello) -> Heard {
 
 // Returns the messages that the receipts made this radio drop.
 pub fn Radio.hear_receipts(edit self, receipts: Receipts) -> List<Message> {
+  claim every id: MessageId {
+    has_receipt(@bag.receipts, id)
+      == (has_receipt(old @bag.receipts, id) or has_receipt(receipts, id))
+  }
+
+  claim @has_dropped_delivered(old @bag, result) and identical(@book, old @book)
+
   @bag.add_receipts(receipts)
 }
 
@@ -152,13 +178,15 @@ pub fn Radio.receive(edit self, transfer: Transfer) -> Arrival {
 
   // A carrier takes a copy only with the better score, and adds both scores to the copy's path.
   claim if result is :carried(hop, _) {
-    hop.taker == @id
+    hop.at == @book.now
+      and hop.taker == @id
       and hop.taker_score == @book.score(destination)
       and hop.giver == transfer.giver
       and hop.giver_score == transfer.giver_score
       and hop.taker_score > hop.giver_score
       and @bag.cargo.last() is some(kept)
       and kept.id == id
+      and kept.destination == destination
       and kept.path == transfer.message.path + [hop]
   }
 
@@ -171,13 +199,35 @@ pub fn Radio.receive(edit self, transfer: Transfer) -> Arrival {
     result is :carried(_, none)
   }
 
-  // It evicts by its own scores.
+  // So does a full one, if it carries anything that it has a lower score for.
+  claim if destination != @id
+      and @book.score(destination) > transfer.giver_score
+      and (old @bag.cargo).any(held => @book.score(held.destination) < @book.score(destination))
+      and not (old @bag).holds(id)
+      and not has_receipt(old @bag.receipts, id) {
+    result is :carried(_, _)
+  }
+
+  // It never takes a second copy, and loses only the message that it reports as evicted.
+  claim if result is :carried(_, evicted) {
+    not (old @bag).holds(id)
+      and @bag.own == old @bag.own
+      and @bag.cargo.size == (old @bag.cargo).size + (if evicted is none { 1 } else { 0 })
+      and every held in old @bag.cargo { @bag.cargo.has(held) or evicted == held }
+  }
+
+  // It evicts only when it's full, and by its own scores.
+  claim if result is :carried(_, some(evicted)) {
+    (old @bag.cargo).size == @bag.room and (old @bag.cargo).has(evicted)
+  }
+
   claim if result is :carried(hop, some(evicted)) {
     @book.score(evicted.destination) < hop.taker_score and every held in old @bag.cargo {
       @book.score(evicted.destination) <= @book.score(held.destination)
     }
   }
 
+  claim identical(@book, old @book)
   claim if result is :refused { identical(self, old self) }
   claim if has_receipt(old @bag.receipts, id) { result is :refused }
 
