@@ -4,6 +4,8 @@
 // Two linked radios each send a Hello, which is answered with the messages that are addressed to
 // its sender. Once they've both learned from that, each sends a Summary, which is answered with the
 // messages that its sender would carry better.
+part flicker
+
 import bitset { BitSet }
 import ./mailbag { Mailbag, Receipts, has_receipt }
 import ./messages { Hop, Message, MessageId }
@@ -45,9 +47,24 @@ pub fn Radio.new(id: RadioId, room: Size) -> Radio {
   Radio { id, book: ScoreBook(id), bag: Mailbag(room) }
 }
 
-pub fn Radio.advance_to(edit self, now: Minute) { @book.advance_to(now) }
-pub fn Radio.link_up(edit self, peer: RadioId) { @book.link_up(peer) }
-pub fn Radio.link_down(edit self, peer: RadioId) { @book.link_down(peer) }
+// src/flicker.stet proves that these three and `hear` count a flickering link as one meeting.
+pub fn Radio.advance_to(edit self, now: Minute) {
+  claim @book.now == now and identical(@bag, old @bag)
+
+  @book.advance_to(now)
+}
+
+pub fn Radio.link_up(edit self, peer: RadioId) {
+  claim @book.now == old @book.now and identical(@bag, old @bag)
+
+  @book.link_up(peer)
+}
+
+pub fn Radio.link_down(edit self, peer: RadioId) {
+  claim @book.now == old @book.now and identical(@bag, old @bag)
+
+  @book.link_down(peer)
+}
 
 pub fn Radio.write(edit self, id: MessageId, destination: RadioId) {
   claim @bag.own == old @bag.own + [Message { id, destination, path: [] }]
@@ -81,7 +98,7 @@ pub fn Radio.hear(edit self, hello: Hello) -> Heard {
       == (has_receipt(old @bag.receipts, id) or has_receipt(hello.receipts, id))
   }
 
-  claim @has_dropped_delivered(old @bag, result.dropped)
+  claim @has_dropped_delivered(old @bag, result.dropped) and @book.now == old @book.now
 
   is_new_meeting = @book.count_meeting(hello.from)
   has_borrowed = @book.borrow(hello.from, hello.known)

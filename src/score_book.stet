@@ -17,7 +17,7 @@ pub fn score_for(known: Scores, destination: RadioId) -> Score {
 }
 
 // The latest meeting with one radio, which lasts through any flickers.
-data Meeting {
+pub data Meeting {
   dropped_at: Minute? = none,  // This is none while the link is up.
   is_counted: Bool = false,    // A meeting counts once something is heard over the link.
 }
@@ -44,7 +44,7 @@ pub type ScoreBook {
   owner: RadioId,
   pub readonly now: Minute = 0,
   pub readonly known: Scores = Map(),
-  meetings: Map<RadioId, Meeting> = Map(),
+  pub readonly meetings: Map<RadioId, Meeting> = Map(),
 }
 
 pub fn ScoreBook.new(owner: RadioId) -> ScoreBook { ScoreBook { owner } }
@@ -57,6 +57,10 @@ pub fn ScoreBook.advance_to(edit self, now: Minute) {
 
   // Time alone never raises a score.
   claim every other: RadioId { @score(other) <= (old self).score(other) }
+  claim every other, meeting in @meetings {
+    if meeting.is_counted and not meeting.is_over(now) { @score(other) == (old self).score(other) }
+  }
+
   claim @now == now and identical(@meetings, old @meetings)
 
   if now / minutes.per_hour > @now / minutes.per_hour {
@@ -76,8 +80,11 @@ pub fn ScoreBook.link_up(edit self, peer: RadioId) {
   }
 }
 
+// A link that's already down keeps its time, or a meeting that's over could be revived.
 pub fn ScoreBook.link_down(edit self, peer: RadioId) {
-  if edit @meetings.get(peer) is some(meeting) { meeting.dropped_at = @now }
+  if edit @meetings.get(peer) is some(meeting) and meeting.dropped_at is none {
+    meeting.dropped_at = @now
+  }
 }
 
 // Notes that `peer` was heard. If that's the first time in this meeting, it raises the score for

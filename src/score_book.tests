@@ -19,6 +19,14 @@ test "a break of ten minutes is a flicker, and one of eleven is not" {
   expect book.meet_pack(31, 35) and book.score(pack) == 5100
 }
 
+test "being told again that a link is down doesn't shorten the break" {
+  var book = ScoreBook(truck)
+  expect book.meet_pack(0, 5)
+  book.advance_to(30)
+  book.link_down(pack)
+  expect book.meet_pack(31, 35)
+}
+
 type Gap = Int where 0 <= it <= 10
 
 test "a flickering link leaves the same score as a steady one" (start: u8, blips: List<(u8, Gap)>) {

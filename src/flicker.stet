@@ -1,0 +1,86 @@
+// A proof that a flickering link is one meeting, over a radio's whole life. Nothing calls it.
+part of radio
+
+// Each thing that the network can ask of a radio and that may change it.
+pub type Call =
+  | advance_to(Minute)
+  | link_up(RadioId)
+  | link_down(RadioId)
+  | hear(Hello)
+  | hear_receipts(Receipts)
+  | write(MessageId, RadioId)
+  | receive(Transfer)
+
+// What a bystander with a stopwatch knows of the link to one peer.
+data Bystander {
+  has_linked: Bool = false,
+  is_linked: Bool = false,
+  minutes_apart: Int = 0,   // How long the present break has lasted.
+  has_heard: Bool = false,  // Whether a Hello has come since the last long break ended.
+}
+
+// **One meeting.** Whatever calls a radio gets, for whatever radios, it counts a meeting with
+// `peer` at the first Hello after a break of more than ten minutes, and at no other. Between those,
+// the link's comings and goings neither raise the score nor let it fade.
+pub fn counts_each_meeting_once(id: RadioId, room: Size, peer: RadioId, calls: [Call]) -> Bool {
+  claim result
+
+  var radio = Radio(id, room), seen = Bystander {}
+  for call in calls {
+    invariant seen.agrees_with(radio.book, peer)
+
+    before = radio.book.score(peer)
+    var expected = before
+    match call {
+      :advance_to(now) => {
+        if not seen.is_linked { seen.minutes_apart += now - radio.book.now }
+        radio.advance_to(now)
+
+        // Outside a meeting, the score may fade.
+        if not seen.has_heard or seen.minutes_apart > 10 {
+          expected = min(before, radio.book.score(peer))
+        }
+      }
+      :link_up(other) => {
+        radio.link_up(other)
+        if other == peer {
+          has_heard = seen.has_heard and seen.minutes_apart <= 10
+          seen = Bystander { has_linked: true, is_linked: true, has_heard }
+        }
+      }
+      :link_down(other) => {
+        radio.link_down(other)
+        if other == peer { seen.is_linked = false }
+      }
+      :hear(hello) => {
+        heard = radio.hear(hello)
+        if hello.from == peer {
+          is_first = seen.has_linked and not seen.has_heard
+          if heard.is_new_meeting != is_first { return false }
+          if is_first { expected = scores.raised(before) }
+          seen.has_heard = seen.has_linked
+        } else {
+          // A third radio may lend a better score.
+          expected = max(before, radio.book.score(peer))
+        }
+      }
+      :hear_receipts(receipts) => _ = radio.hear_receipts(receipts)
+      :write(message, destination) => radio.write(message, destination)
+      :receive(transfer) => _ = radio.receive(transfer)
+    }
+
+    if radio.book.score(peer) != expected { return false }
+  }
+
+  true
+}
+
+spec fn Bystander.agrees_with(self, book: ScoreBook, peer: RadioId) -> Bool {
+  meeting =
+    book.meetings.get(peer) else return not @has_linked and not @is_linked and not @has_heard
+
+  @has_linked and meeting.is_counted == @has_heard and match meeting.dropped_at {
+    some(dropped) => not @is_linked and @minutes_apart == book.now - dropped
+    none => @is_linked and @minutes_apart == 0
+  }
+}
