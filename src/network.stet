@@ -45,6 +45,10 @@ fn Network.has_news(self, pair: Pair, at: Minute) -> Bool {
 
 // Decides whether one packet is lost. If it is, the link tries again in the next minute.
 fn Network.loses_packet(edit self, channel: Channel) -> Bool {
+  claim if channel.loss == 0 { not result }
+  claim if channel.loss == 100 { result }
+  claim if result { @news_until[Int(channel.asker)] > @now }
+
   is_lost = channel.loss > 0 and @rng.below(100) < channel.loss
   if is_lost { @mark_news(channel.asker) }
   is_lost
