@@ -95,3 +95,52 @@ test "a made-up season can be played" with scenarios {
     expect run_command("sample --days -1").exit_code == 2
   })
 }
+
+// Some of these differ only in their sign or their high bits.
+const seeds: List<Int> = [
+  0,
+  1,
+  2,
+  3,
+  -1,
+  -2,
+  257,
+  65_537,
+  (1 << 32) + 1,
+  Int.max_value(),
+  Int.min_value(),
+]
+
+// Returns the output of a command for each seed, and expects it to repeat, with 1 as the default.
+fn output_by_seed(command: Str, input: Str) -> List<Text> {
+  outputs = seeds.map(seed => run_command("{command} --seed={seed}", input: input).stdout)
+  for index, seed in seeds {
+    expect run_command("{command} --seed={seed}", input: input)
+      == CommandResult { stdout: outputs[index] }
+  }
+
+  expect run_command(command, input: input).stdout == outputs[1]
+  outputs
+}
+
+test "each seed loses packets in its own way, which it repeats" with scenarios {
+  input = "radio town\nradio camp\n1 06:00 meet town camp 1d loss 70%\n"
+    + "1 06:00 send town camp\n".repeat(20)
+
+  with_tool(() => {
+    outputs = output_by_seed("play -", input)
+    expect Set.of(outputs).size == seeds.size
+
+    given = season.parse(input)
+    expect outputs == seeds.map(seed => report.messages_text(given, replay.play(given, seed)))
+  })
+}
+
+test "each seed makes up its own season, of the length that's asked for" with scenarios {
+  with_tool(() => {
+    outputs = output_by_seed("sample --days 3", "")
+    expect Set.of(outputs).size == seeds.size
+    expect outputs == seeds.map(seed => sample.season_text(3, seed))
+    expect run_command("sample").stdout == sample.season_text(30, 1)
+  })
+}
