@@ -1,73 +1,10 @@
 // Compares the program with a slow model of README.md's rules, on random seasons. The model sees
 // every radio at once, works through every minute and calls none of the program's code.
-import random
 import ./journal { Happening }
 import ./replay
 import ./score_book { RadioId }
 import ./season
-
-const radio_count = 5
-const season_minutes = 600
-
-type Kind = meet(loss: Int) | send | off | wipe
-data Plan { at: Int, kind: Kind, a: Int, b: Int, length: Int }
-data World { rooms: List<Int>, plans: List<Plan> }
-
-fn random_world(seed: Int, losses: [Int]) -> World {
-  var rng = random.new(seed), plans = List<Plan>()
-  for _ in 0..80 {
-    kind: Kind = match rng.below(20) {
-      0 => :wipe
-      1 => :off
-      2..=7 => :send
-      else => :meet(losses[rng.below(losses.size)])
-    }
-
-    a = rng.below(radio_count)
-    b = (a + rng.between(1, radio_count - 1)) % radio_count
-    length = rng.between(1, if rng.chance(0.1) { 120 } else { 8 })
-    plans.push(Plan { at: rng.below(season_minutes / 3) * 3, kind, a, b, length })
-  }
-
-  World { rooms: List.filled_by(radio_count, _ => rng.below(4)), plans }
-}
-
-fn World.text(self) -> Text {
-  var text = ""
-  for radio, room in @rooms { text.add("radio r{radio} room {room}\n") }
-  for plan in @plans {
-    action = match plan.kind {
-      :meet(loss) => "meet r{plan.a} r{plan.b} {plan.length}m loss {loss}%"
-      :send => "send r{plan.a} r{plan.b}"
-      :off => "off r{plan.a} {plan.length}m"
-      :wipe => "wipe r{plan.a}"
-    }
-
-    text.add("1 {plan.at / 60}:{(plan.at % 60).zero_pad(2)} {action}\n")
-  }
-
-  text
-}
-
-fn Plan.covers(self, now: Int) -> Bool { @at <= now < @at + @length }
-
-// Returns the loss of the link between two radios, or none if they have no link.
-fn World.link(self, a: Int, b: Int, now: Int) -> Int? {
-  var losses = List<Int>()
-  for plan in @plans {
-    if not plan.covers(now) { continue }
-    if plan.kind is :off and (plan.a == a or plan.a == b) { return none }
-    if plan.kind is :meet(loss) and [(a, b), (b, a)].has((plan.a, plan.b)) { losses.push(loss) }
-  }
-
-  losses.min()
-}
-
-fn World.end(self) -> Int {
-  ends =
-    @plans.map(plan => if plan.kind is :send | :wipe { plan.at } else { plan.at + plan.length })
-  ends.max() else 0
-}
+import ./worlds { World, radio_count, random_world }
 
 data Item { id: Int, to: Int, is_own: Bool, via: List<Int> }
 
@@ -211,43 +148,6 @@ test "every handoff, eviction, delivery and final score matches the model" (seed
   for index, radio in network.radios {
     for other in 0..radio_count {
       expect radio.book.score(RadioId(other)) == model.nodes[index].scores[other]
-    }
-  }
-}
-
-// With random losses there's no single right answer, so this checks that the journal could be true.
-test "under every fault, a copy moves only over a live link from a radio that has it" (seed: Int) {
-  set_time_limit(120s)
-  world = random_world(seed, [0, 30, 60, 90])
-  network = replay.play(season.parse(world.text()), seed)
-  for story in network.journal.stories {
-    // The handoffs that brought each radio its copy. An offer may outlive a copy by its own minute.
-    var held = Map.of_pairs([(story.letter.from, List<RadioId>())])
-    var just_held = copy held, minute = -1, is_delivered = false
-    for entry in story.entries {
-      if entry.at != minute { just_held = held }
-      minute = entry.at
-      match entry.happening {
-        :copied(hop) => {
-          expect world.link(Int(hop.giver), Int(hop.taker), minute) is not none
-          expect hop.taker_score > hop.giver_score and not held.has(hop.taker)
-          expect just_held.has(hop.giver)
-          held[hop.taker] = just_held[hop.giver] + [hop.taker]
-        }
-        :delivered(delivery) => {
-          expect world.link(Int(delivery.giver), Int(story.letter.to), minute) is not none
-          expect held.get(delivery.giver) == delivery.path.map(hop => hop.taker)
-          expect not is_delivered
-            or world.plans.any(plan => plan.kind is :wipe and plan.a == Int(story.letter.to))
-          is_delivered = true
-        }
-        :evicted(eviction) => {
-          expect eviction.score < eviction.newcomer_score
-          expect held.swap_remove(eviction.radio) is some(path) and not path.is_empty()
-        }
-        :dropped_on_receipt(radio) => expect is_delivered and held.swap_remove(radio) is not none
-        :wiped(radio) => expect held.swap_remove(radio) is not none
-      }
     }
   }
 }

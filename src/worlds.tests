@@ -1,0 +1,66 @@
+// Random seasons for tests, kept as plain plans so that a test can tell who is linked when without
+// asking the program.
+import random
+
+pub const radio_count = 5
+const season_minutes = 600
+
+pub type Kind = meet(loss: Int) | send | off | wipe
+pub data Plan { at: Int, kind: Kind, a: Int, b: Int, length: Int }
+pub data World { rooms: List<Int>, plans: List<Plan> }
+
+pub fn random_world(seed: Int, losses: [Int]) -> World {
+  var rng = random.new(seed), plans = List<Plan>()
+  for _ in 0..80 {
+    kind: Kind = match rng.below(20) {
+      0 => :wipe
+      1 => :off
+      2..=7 => :send
+      else => :meet(losses[rng.below(losses.size)])
+    }
+
+    a = rng.below(radio_count)
+    b = (a + rng.between(1, radio_count - 1)) % radio_count
+    length = rng.between(1, if rng.chance(0.1) { 120 } else { 8 })
+    plans.push(Plan { at: rng.below(season_minutes / 3) * 3, kind, a, b, length })
+  }
+
+  World { rooms: List.filled_by(radio_count, _ => rng.below(4)), plans }
+}
+
+pub fn World.text(self) -> Text {
+  var text = ""
+  for radio, room in @rooms { text.add("radio r{radio} room {room}\n") }
+  for plan in @plans {
+    action = match plan.kind {
+      :meet(loss) => "meet r{plan.a} r{plan.b} {plan.length}m loss {loss}%"
+      :send => "send r{plan.a} r{plan.b}"
+      :off => "off r{plan.a} {plan.length}m"
+      :wipe => "wipe r{plan.a}"
+    }
+
+    text.add("1 {plan.at / 60}:{(plan.at % 60).zero_pad(2)} {action}\n")
+  }
+
+  text
+}
+
+fn Plan.covers(self, now: Int) -> Bool { @at <= now < @at + @length }
+
+// Returns the loss of the link between two radios, or none if they have no link.
+pub fn World.link(self, a: Int, b: Int, now: Int) -> Int? {
+  var losses = List<Int>()
+  for plan in @plans {
+    if not plan.covers(now) { continue }
+    if plan.kind is :off and (plan.a == a or plan.a == b) { return none }
+    if plan.kind is :meet(loss) and [(a, b), (b, a)].has((plan.a, plan.b)) { losses.push(loss) }
+  }
+
+  losses.min()
+}
+
+pub fn World.end(self) -> Int {
+  ends =
+    @plans.map(plan => if plan.kind is :send | :wipe { plan.at } else { plan.at + plan.length })
+  ends.max() else 0
+}
