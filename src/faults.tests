@@ -7,7 +7,7 @@ import ./worlds { random_world }
 // With random losses there's no single right answer, so this checks that the journal could be true.
 test "under every fault, a copy moves only over a live link from a radio that has it" (seed: Int) {
   set_time_limit(120s)
-  world = random_world(seed, [0, 30, 60, 90])
+  world = random_world(seed, [0, 30, 60, 90], :busy)
   network = replay.play(season.parse(world.text()), seed)
   for story in network.journal.stories {
     // The handoffs that brought each radio its copy. An offer may outlive a copy by its own minute.

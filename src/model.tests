@@ -1,12 +1,18 @@
-// Compares the program with a slow model of README.md's rules, on random seasons. The model sees
-// every radio at once, works through every minute and calls none of the program's code.
-import ./journal { Happening }
+// Compares the printed report with that of a slow model of README.md's rules, on random seasons.
+// The model sees every radio at once, works through every minute and calls none of the program's
+// code.
 import ./replay
-import ./score_book { RadioId }
+import ./report
 import ./season
-import ./worlds { World, radio_count, random_world }
+import ./worlds { World, clock, radio_count, random_world }
 
-data Item { id: Int, to: Int, is_own: Bool, via: List<Int> }
+// One copy of a message. `steps` has the positions of the lines that tell how it came here.
+data Item { id: Int, to: Int, is_own: Bool, route: Text, steps: List<Int> = [] }
+
+data Arrival { wait: Int, route: Text, steps: List<Int> }
+
+// What the report has to say of one message.
+data Tale { from: Int, to: Int, written_at: Int, lines: List<Text> = [], arrival: Arrival? = none }
 
 data Node {
   scores: [Int; radio_count] = [0; radio_count],
@@ -16,15 +22,30 @@ data Node {
   receipts: List<Int> = [],
 }
 
-data Model { nodes: List<Node>, now: Int = 0, written: Int = 0, log: List<Text> = [] }
+data Model {
+  nodes: List<Node>,
+  now: Int = 0,
+  tales: List<Tale> = [],
+  meetings: [[Int; radio_count]; radio_count] = [[0; radio_count]; radio_count],
+  handoffs: Int = 0,
+  evictions: Int = 0,
+}
 
-fn Model.note(edit self, id: Int, what: Str) { @log.push("{@now} #{id} {what}") }
+fn Model.note(edit self, id: Int, what: Str) { @tales[id].lines.push("day {clock(@now)}  {what}") }
+
+// Notes a step that this copy takes, and returns all of its steps.
+fn Model.note_step(edit self, item: Item, what: Str) -> List<Int> {
+  @note(item.id, what)
+  item.steps + [@tales[item.id].lines.size - 1]
+}
+
+fn Model.scored(self, radio: Int, to: Int) -> Text { "r{radio} ({@nodes[radio].scores[to]})" }
 
 fn Model.learn_receipts(edit self, radio: Int, from: Int) {
   for id in copy @nodes[from].receipts { @nodes[radio].receipts.push_unique(id) }
   receipts = copy @nodes[radio].receipts
   for item in copy @nodes[radio].items {
-    if receipts.has(item.id) { @note(item.id, "dropped by {radio}") }
+    if receipts.has(item.id) { @note(item.id, "r{radio} got the receipt and dropped it") }
   }
 
   @nodes[radio].items.retain(item => not receipts.has(item.id))
@@ -33,8 +54,12 @@ fn Model.learn_receipts(edit self, radio: Int, from: Int) {
 fn Model.hear(edit self, radio: Int, peer: Int) {
   theirs = copy @nodes[peer].scores
   edit node = @nodes[radio]
-  if not node.is_counted[peer] { node.scores[peer] += (10_000 - node.scores[peer]) * 3 / 10 }
-  node.is_counted[peer] = true
+  if not node.is_counted[peer] {
+    node.scores[peer] += (10_000 - node.scores[peer]) * 3 / 10
+    node.is_counted[peer] = true
+    @meetings[radio][peer] += 1
+  }
+
   for other in 0..radio_count {
     if other == radio or other == peer { continue }
     node.scores[other] = max(node.scores[other], node.scores[peer] * theirs[other] / 20_000)
@@ -42,7 +67,12 @@ fn Model.hear(edit self, radio: Int, peer: Int) {
 
   @learn_receipts(radio, peer)
   for item in @nodes[radio].items.filter(item => item.to == peer) {
-    @note(item.id, "delivered by {radio} ({@nodes[radio].scores[peer]}) via {item.via}")
+    steps = @note_step(item, "{@scored(radio, peer)} delivered it")
+    edit tale = @tales[item.id]
+    if tale.arrival is none {
+      tale.arrival = Arrival { wait: @now - tale.written_at, route: item.route, steps }
+    }
+
     @nodes[peer].receipts.push(item.id)
   }
 
@@ -56,12 +86,15 @@ fn Model.offer(edit self, giver: Int, taker: Int, item: Item, room: Int) {
   if cargo.size == room {
     loser = cargo.sorted_by(held => scores[held.to]).first() else return
     if scores[loser.to] >= scores[item.to] { return }
-    @note(loser.id, "evicted by {taker} ({scores[loser.to]}) for {item.id} ({scores[item.to]})")
+    newcomer = "message {item.id + 1} ({scores[item.to]})"
+    @note(loser.id, "{@scored(taker, loser.to)} evicted it for {newcomer}")
+    @evictions += 1
     @nodes[taker].items.retain(held => held.id != loser.id)
   }
 
-  @note(item.id, "from {giver} ({@nodes[giver].scores[item.to]}) to {taker} ({scores[item.to]})")
-  @nodes[taker].items.push(Item { ..item, is_own: false, via: item.via + [taker] })
+  steps = @note_step(item, "{@scored(giver, item.to)} copied it to {@scored(taker, item.to)}")
+  @handoffs += 1
+  @nodes[taker].items.push(Item { ..item, is_own: false, route: "{item.route} > r{taker}", steps })
 }
 
 fn Model.fade(edit self) {
@@ -94,13 +127,15 @@ fn Model.connect(edit self, world: World) -> List<(Int, Int)> {
 fn Model.play_minute(edit self, world: World) {
   if @now % 60 == 0 { @fade() }
   for plan in world.plans.filter(plan => plan.at == @now and plan.kind is :wipe) {
-    for item in copy @nodes[plan.a].items { @note(item.id, "wiped from {plan.a}") }
+    for item in copy @nodes[plan.a].items { @note(item.id, "r{plan.a} was wiped and lost it") }
     @nodes[plan.a] = Node {}
   }
 
   for plan in world.plans.filter(plan => plan.at == @now and plan.kind is :send) {
-    @nodes[plan.a].items.push(Item { id: @written, to: plan.b, is_own: true, via: [] })
-    @written += 1
+    id = @tales.size
+    @tales.push(Tale { from: plan.a, to: plan.b, written_at: @now })
+    @note(id, "written on r{plan.a}")
+    @nodes[plan.a].items.push(Item { id, to: plan.b, is_own: true, route: "r{plan.a}" })
   }
 
   working = @connect(world)
@@ -117,37 +152,86 @@ fn Model.play_minute(edit self, world: World) {
   }
 }
 
-// Puts a journal entry in the words of the model's log.
-fn log_text(happening: Happening) -> Text {
-  match happening {
-    :copied(hop) => "from {hop.giver} ({hop.giver_score}) to {hop.taker} ({hop.taker_score})"
-    :delivered(it) =>
-      "delivered by {it.giver} ({it.giver_score}) via {it.path.map(hop => hop.taker)}"
-    :evicted(it) => "evicted by {it.radio} ({it.score}) for {it.newcomer} ({it.newcomer_score})"
-    :dropped_on_receipt(radio) => "dropped by {radio}"
-    :wiped(radio) => "wiped from {radio}"
-  }
+fn length(minutes: Int) -> Text {
+  if minutes < 60 { return "{minutes}m" }
+  if minutes < 1440 { return "{minutes / 60}h {minutes % 60}m" }
+  "{minutes / 1440}d {minutes / 60 % 24}h {minutes % 60}m"
 }
 
-test "every handoff, eviction, delivery and final score matches the model" (seed: Int) {
-  set_time_limit(120s)
-  world = random_world(seed, [0, 0, 0, 0, 0, 100])
+fn counted(count: Int, noun: Str) -> Text { "{count} {noun}{if count == 1 { "" } else { "s" }}" }
+
+fn Model.outcome(self, id: Int) -> Text {
+  if @tales[id].arrival is some(arrival) {
+    return "Delivered in {length(arrival.wait)} by {arrival.route} > r{@tales[id].to}"
+  }
+
+  var holders = List<Text>()
+  for radio, node in @nodes {
+    if node.items.any(item => item.id == id) { holders.push("r{radio}") }
+  }
+
+  if holders.is_empty() { return "Not delivered, and no copy is left" }
+  "Not delivered, and still held by {holders.join(", ")}"
+}
+
+fn Model.totals(self) -> Text {
+  var waits = @tales.filter_map(tale => tale.arrival?.wait).sorted()
+  var text = "Delivered {waits.size} of {counted(@tales.size, "message")}"
+  while waits.size > 2 { waits = copy waits[1..waits.size - 1] }
+  if waits.first() is some(median) { text.add(", with a median wait of {length(median)}") }
+  "{text}. {counted(@handoffs, "handoff")} to carriers, {counted(@evictions, "eviction")}."
+}
+
+fn Model.messages_text(self) -> Text {
+  var text = ""
+  for id, tale in @tales {
+    text.add("Message {id + 1}, r{tale.from} to r{tale.to}\n  {@outcome(id)}\n")
+    for index, line in tale.lines {
+      is_starred = tale.arrival is some(arrival) and arrival.steps.has(index)
+      text.add("  {if is_starred { "*" } else { " " }} {line}\n")
+    }
+
+    text.add("\n")
+  }
+
+  "{text}{@totals()}\n"
+}
+
+fn Model.scores_text(self) -> Text {
+  var lines: List<Text> = ["  "] + List.filled_by(radio_count, radio => "r{radio}")
+  for peer in 0..radio_count {
+    cells: List<Text> = ["r{peer}"] + List.filled_by(radio_count, radio => {
+      if radio == peer { "-" } else { "{@nodes[radio].scores[peer]} ({@meetings[radio][peer]})" }
+    })
+
+    width = cells.map(cell => cell.size).max() else panic("a column has a heading")
+    for row, cell in cells { lines[row].add(cell.pad_start(width + 2)) }
+  }
+
+  "Each row's score (and meetings) for each column, at day {clock(@now)}:\n{lines.join("\n")}\n"
+}
+
+fn expect_the_models_report(world: World, seed: Int) {
   var model = Model { nodes: List.filled(radio_count, Node {}) }
   for now in 0..=world.end() {
     model.now = now
     model.play_minute(world)
   }
 
-  network = replay.play(season.parse(world.text()), seed)
-  var log = List<Text>()
-  for id, story in network.journal.stories {
-    for entry in story.entries { log.push("{entry.at} #{id} {log_text(entry.happening)}") }
-  }
+  given = season.parse(world.text())
+  network = replay.play(given, seed)
+  expect report.messages_text(given, network) == model.messages_text()
+  expect report.scores_text(given, network) == model.scores_text()
+}
 
-  expect log.sorted() == model.log.sorted()
-  for index, radio in network.radios {
-    for other in 0..radio_count {
-      expect radio.book.score(RadioId(other)) == model.nodes[index].scores[other]
-    }
-  }
+const all_or_nothing: List<Int> = [0, 0, 0, 0, 0, 100]
+
+test "the whole report of a busy day is the model's" (seed: Int) {
+  set_time_limit(120s)
+  expect_the_models_report(random_world(seed, all_or_nothing, :busy), seed)
+}
+
+test "the whole report of several quiet days is the model's" (seed: Int) {
+  set_time_limit(120s)
+  expect_the_models_report(random_world(seed, all_or_nothing, :quiet), seed)
 }

@@ -3,13 +3,19 @@
 import random
 
 pub const radio_count = 5
-const season_minutes = 600
+
+// Events begin at one of 200 times, this many minutes apart. So a busy season lasts about ten
+// hours, and a quiet one over three days.
+pub table Pace | spacing: Int {
+  busy         | 3
+  quiet        | 23
+}
 
 pub type Kind = meet(loss: Int) | send | off | wipe
 pub data Plan { at: Int, kind: Kind, a: Int, b: Int, length: Int }
 pub data World { rooms: List<Int>, plans: List<Plan> }
 
-pub fn random_world(seed: Int, losses: [Int]) -> World {
+pub fn random_world(seed: Int, losses: [Int], pace: Pace) -> World {
   var rng = random.new(seed), plans = List<Plan>()
   for _ in 0..80 {
     kind: Kind = match rng.below(20) {
@@ -22,7 +28,7 @@ pub fn random_world(seed: Int, losses: [Int]) -> World {
     a = rng.below(radio_count)
     b = (a + rng.between(1, radio_count - 1)) % radio_count
     length = rng.between(1, if rng.chance(0.1) { 120 } else { 8 })
-    plans.push(Plan { at: rng.below(season_minutes / 3) * 3, kind, a, b, length })
+    plans.push(Plan { at: rng.below(200) * pace.spacing, kind, a, b, length })
   }
 
   World { rooms: List.filled_by(radio_count, _ => rng.below(4)), plans }
@@ -39,10 +45,14 @@ pub fn World.text(self) -> Text {
       :wipe => "wipe r{plan.a}"
     }
 
-    text.add("1 {plan.at / 60}:{(plan.at % 60).zero_pad(2)} {action}\n")
+    text.add("{clock(plan.at)} {action}\n")
   }
 
   text
+}
+
+pub fn clock(at: Int) -> Text {
+  "{at / 1440 + 1} {(at / 60 % 24).zero_pad(2)}:{(at % 60).zero_pad(2)}"
 }
 
 fn Plan.covers(self, now: Int) -> Bool { @at <= now < @at + @length }
