@@ -1,8 +1,11 @@
 // Checks the rules on random seasons with every kind of fault, including partial packet loss.
+import ./journal { Journal }
+import ./messages { MessageId }
+import ./radio { Radio }
 import ./replay
 import ./score_book { RadioId }
 import ./season
-import ./worlds { random_world }
+import ./worlds { World, radio_count, random_world }
 
 // With random losses there's no single right answer, so this checks that the journal could be true.
 test "under every fault, a copy moves only over a live link from a radio that has it" (seed: Int) {
@@ -36,6 +39,202 @@ test "under every fault, a copy moves only over a live link from a radio that ha
         }
         :dropped_on_receipt(radio) => expect is_delivered and held.swap_remove(radio) is not none
         :wiped(radio) => expect held.swap_remove(radio) is not none
+      }
+    }
+  }
+}
+
+const everyone: List<Int> = List.filled_by(radio_count, radio => radio)
+
+// The radios as they were at the end of one minute.
+data Frame {
+  radios: List<Radio>,
+  meetings: Map<(RadioId, RadioId), Int> = Map(),
+  is_skipped: Bool = true,
+}
+
+// A played season, with a frame for every minute of it.
+data Film { world: World, frames: List<Frame>, journal: Journal }
+
+fn filmed(seed: Int) -> Film {
+  world = random_world(seed, [0, 30, 60, 90, 100], :busy)
+  var latest = Frame { radios: List.filled_by(radio_count, index => Radio(RadioId(index), 0)) }
+  var frames = List<Frame>()
+  played = replay.play_watched(season.parse(world.text()), seed, network => {
+    frames.grow_to(network.now, latest)
+    latest = Frame { radios: network.radios, meetings: network.journal.meetings }
+    frames.push(Frame { ..latest, is_skipped: false })
+  })
+
+  expect frames.size == world.end() + 1
+  Film { world, frames, journal: played.journal }
+}
+
+fn Film.is_wiped(self, radio: Int, now: Int) -> Bool {
+  @world.plans.any(plan => plan.kind is :wipe and plan.a == radio and plan.at == now)
+}
+
+// Whether any packet could pass between two radios in this minute.
+fn Film.can_talk(self, a: Int, b: Int, now: Int) -> Bool {
+  @world.link(a, b, now) is some(loss) and loss < 100
+}
+
+fn Film.knows(self, radio: Int, now: Int, id: Int) -> Bool {
+  @frames[now].radios[radio].bag.receipts.has(id)
+}
+
+// Whether the radio had the receipt before this minute's traffic.
+fn Film.knew(self, radio: Int, now: Int, id: Int) -> Bool {
+  now > 0 and @knows(radio, now - 1, id) and not @is_wiped(radio, now)
+}
+
+fn Film.played_minutes(self) -> List<Int> {
+  List.filled_by(@frames.size, now => now).filter(now => not @frames[now].is_skipped)
+}
+
+test "under every fault, a receipt blocks copying, and is neither made up nor lost" (seed: Int) {
+  set_time_limit(120s)
+  film = filmed(seed)
+  for id, story in film.journal.stories {
+    destination = Int(story.letter.to)
+    for entry in story.entries {
+      // Receipts travel before copies do, so even one from this minute blocks a copy.
+      if entry.happening is :copied(hop) {
+        expect not film.knows(Int(hop.giver), entry.at, id)
+        expect not film.knows(Int(hop.taker), entry.at, id)
+      }
+
+      if entry.happening is :delivered(delivery) {
+        expect not film.knew(Int(delivery.giver), entry.at, id)
+        expect not film.knew(destination, entry.at, id) and film.knows(destination, entry.at, id)
+      }
+    }
+
+    for now in film.played_minutes() {
+      is_delivered =
+        story.entries.any(entry => entry.at == now and entry.happening is :delivered(_))
+      for radio in everyone {
+        if not film.knows(radio, now, id) {
+          expect not film.knew(radio, now, id)
+          continue
+        }
+
+        expect not film.frames[now].radios[radio].bag.holds(MessageId(id))
+        expect film.knew(radio, now, id)
+          or (radio == destination and is_delivered)
+          or everyone.any(peer => {
+            film.knows(peer, now, id) and film.can_talk(radio, peer, now)
+          })
+      }
+    }
+  }
+}
+
+test "under every fault, a radio stays within its room and keeps its own messages" (seed: Int) {
+  set_time_limit(120s)
+  film = filmed(seed)
+  var written = List.filled(radio_count, List<Int>())
+  for now in film.played_minutes() {
+    for index, radio in film.frames[now].radios {
+      if film.is_wiped(index, now) { written[index].clear() }
+      for id, story in film.journal.stories {
+        if story.written_at == now and Int(story.letter.from) == index { written[index].push(id) }
+      }
+
+      expect radio.bag.cargo.size <= film.world.rooms[index]
+      expect radio.bag.own.map(message => Int(message.id))
+        == written[index].filter(id => not film.knows(index, now, id))
+    }
+  }
+}
+
+test "under every fault, the journal has the real scores and holders" (seed: Int) {
+  set_time_limit(120s)
+  film = filmed(seed)
+  for id, story in film.journal.stories {
+    destination = story.letter.to
+    var holders = Set.of([story.letter.from])
+    for now in film.played_minutes().filter(now => now >= story.written_at) {
+      radios = film.frames[now].radios
+      for entry in story.entries.filter(entry => entry.at == now) {
+        match entry.happening {
+          :copied(hop) => {
+            expect hop.at == now
+            expect hop.giver_score == radios[Int(hop.giver)].book.score(destination)
+            expect hop.taker_score == radios[Int(hop.taker)].book.score(destination)
+            holders.add(hop.taker)
+          }
+          :evicted(eviction) => {
+            book = radios[Int(eviction.radio)].book
+            newcomer = film.journal.stories[Int(eviction.newcomer)]
+            expect eviction.score == book.score(destination)
+            expect eviction.newcomer_score == book.score(newcomer.letter.to)
+            holders.swap_remove(eviction.radio)
+          }
+          :dropped_on_receipt(radio) | :wiped(radio) => holders.swap_remove(radio)
+          :delivered(_) => {}
+        }
+      }
+
+      for radio in radios {
+        expect radio.bag.holds(MessageId(id)) == holders.has(radio.id)
+      }
+    }
+  }
+}
+
+// Returns both directions of each pair of radios.
+fn directions() -> List<(Int, Int)> {
+  everyone.flat_map(radio => everyone.filter(peer => peer != radio).map(peer => (radio, peer)))
+}
+
+test "under every fault, a flickering link counts once" (seed: Int) {
+  set_time_limit(120s)
+  film = filmed(seed)
+  for (radio, peer) in directions() {
+    var total = 0, minutes_apart = 0, is_counted = false
+    for now, frame in film.frames {
+      loss = film.world.link(radio, peer, now)
+      if minutes_apart > 10 or film.is_wiped(radio, now) { is_counted = false }
+      minutes_apart = if loss is none { minutes_apart + 1 } else { 0 }
+
+      count = frame.meetings.get((RadioId(radio), RadioId(peer))) else 0
+      if count != total {
+        expect count == total + 1 and not is_counted and film.can_talk(radio, peer, now)
+        total = count
+        is_counted = true
+      }
+
+      // A link that loses nothing counts at once, and a lossy one is tried until it counts.
+      if loss == 0 or (loss is not none and frame.is_skipped) { expect is_counted }
+    }
+  }
+}
+
+// The network only rests when it believes that an exchange would change nothing. If it forgot a
+// lost packet, it would rest with work left to do.
+test "under every fault, a link is tried again until it has nothing left to carry" (seed: Int) {
+  set_time_limit(120s)
+  film = filmed(seed)
+  for now, frame in film.frames {
+    if not frame.is_skipped { continue }
+    for (a, b) in directions() {
+      if film.world.link(a, b, now) is none { continue }
+      giver = frame.radios[a]
+      taker = frame.radios[b]
+      expect taker.bag.receipts.has_all(giver.bag.receipts)
+      for other, onward in giver.book.known {
+        if other == taker.id { continue }
+        expect taker.book.score(other) >= taker.book.score(giver.id) * onward / 20_000
+      }
+
+      for message in giver.bag.own + giver.bag.cargo {
+        expect message.destination != taker.id
+        score = taker.book.score(message.destination)
+        if score > giver.book.score(message.destination) and not taker.bag.holds(message.id) {
+          expect taker.bag.cargo.size == film.world.rooms[b]
+          expect taker.bag.cargo.all(held => taker.book.score(held.destination) >= score)
+        }
       }
     }
   }

@@ -30,6 +30,11 @@ fn Conditions.links(self) -> List<Link> {
 // Returns the network as it is when the season's last event has ended. The seed decides which
 // packets are lost.
 pub fn play(season: Season, seed: Int) -> Network {
+  play_watched(season, seed, _ => {})
+}
+
+// Like `play`, but shows the network to `watch` at the end of each minute that isn't skipped.
+pub fn play_watched(season: Season, seed: Int, watch: fn(Network)) -> Network {
   var network = Network(season.radios, seed), conditions = Conditions {}, played = 0
   loop {
     next_event = season.events.get(played)?.at
@@ -51,5 +56,6 @@ pub fn play(season: Season, seed: Int) -> Network {
 
     network.set_links(conditions.links())
     network.exchange()
+    watch(network)
   }
 }
