@@ -32,6 +32,7 @@ SPEC.md is a brief, so these were decided here.
 - A message can be written on a radio that's off. It waits there, and the radio's scores still fade.
 - A wipe comes first in its minute. To a linked radio it's a flicker, but the wiped one counts a new
   meeting. If its own message comes back to it, it carries that like anyone else's.
+- The median wait is of the delivered messages, and of an even number it's the shorter middle one.
 - A wiped destination may take a message again. The report lists that, and counts only the first.
 - Radios that are linked at once greet each other in the order that they were declared.
 - A day or a length has to be below 2^32, and `sample` makes up to 65,535 days. A season takes longer

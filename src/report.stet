@@ -82,6 +82,20 @@ fn happening_text(season: Season, happening: Happening) -> Text {
   }
 }
 
+// Returns the middle wait, or the shorter of the two in the middle.
+fn median(waits: [Int]) -> Int? {
+  claim (result is none) == waits.is_empty()
+
+  // Fewer than half of the waits are shorter, and at most half are longer.
+  claim if result is some(middle) {
+    waits.has(middle)
+      and waits.count(wait => wait < middle) * 2 < waits.size
+      and waits.count(wait => wait > middle) * 2 <= waits.size
+  }
+
+  waits.sorted().get((waits.size - 1) / 2)
+}
+
 fn totals_text(stories: [Story]) -> Text {
   var waits = List<Int>(), handoffs = 0, evictions = 0
   for story in stories {
@@ -91,8 +105,8 @@ fn totals_text(stories: [Story]) -> Text {
   }
 
   var text = "Delivered {waits.size.with_commas()} of {stories.size.with_noun("message")}"
-  if waits.sorted().get((waits.size - 1) / 2) is some(median) {
-    text.add(", with a median wait of {minutes.length_text(median)}")
+  if median(waits) is some(wait) {
+    text.add(", with a median wait of {minutes.length_text(wait)}")
   }
 
   text + ". {handoffs.with_noun("handoff")} to carriers, {evictions.with_noun("eviction")}.\n"
