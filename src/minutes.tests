@@ -22,7 +22,10 @@ test parse_length {
 
 test length_text {
   0    => "0m"
+  59   => "59m"
   60   => "1h 0m"
+  1439 => "23h 59m"
+  1440 => "1d 0h 0m"
   1445 => "1d 0h 5m"
 }
 

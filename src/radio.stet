@@ -92,6 +92,13 @@ pub fn Radio.hear(edit self, hello: Hello) -> Heard {
   // However much a radio says, the score for it rises only at the start of a meeting.
   claim result.is_new_meeting or @book.score(hello.from) == (old @book).score(hello.from)
 
+  // Any other score that changes is borrowed, so it rises, and stays below the lender's.
+  claim every other: RadioId {
+    other == hello.from
+      or @book.score(other) == (old @book).score(other)
+      or (old @book).score(other) < @book.score(other) < score_for(hello.known, other)
+  }
+
   // A radio knows every receipt that it has been told of.
   claim every id: MessageId {
     has_receipt(@bag.receipts, id)
@@ -191,6 +198,12 @@ pub fn Radio.receive(edit self, transfer: Transfer) -> Arrival {
   claim every other: MessageId {
     has_receipt(@bag.receipts, other)
       == (has_receipt(old @bag.receipts, other) or (other == id and result is :delivered))
+  }
+
+  // Taking delivery adds nothing to the bag, and removes nothing else.
+  claim if result is :delivered {
+    @bag.own == (old @bag.own).filter(held => held.id != id)
+      and @bag.cargo == (old @bag.cargo).filter(held => held.id != id)
   }
 
   // A carrier takes a copy only with the better score, and adds both scores to the copy's path.
