@@ -23,7 +23,10 @@ SPEC.md is a brief, so these were decided here.
 ## Other rules
 - Links work both ways, and carry any number of messages in a minute. A copy goes to one more
   carrier each minute, and a lost packet is tried again in the next.
-- A meeting counts once a radio hears the other, so a link that loses everything raises no score.
+- A greeting, a list of what a radio holds, each message and a delivery's receipt are separate
+  packets. A message is sent only in answer to one of the first two, so it needs two to get through.
+- A meeting counts once a radio hears the other's greeting, so a link that loses everything raises no
+  score.
 - Contacts between the same two radios that overlap are one link, with the lowest of their losses.
 - Of messages with equally low scores, the one that has been carried longest is evicted. A newcomer
   that only ties is refused, and refusals aren't reported.

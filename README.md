@@ -64,23 +64,49 @@ src/network.stet carries the packets.
 ## What's proved
 These hold for one radio, whatever packets reach it, until it's wiped.
 
+- What it tells other radios is true: its name, its scores, its receipts and which messages it holds.
+  What it offers or delivers is a message that it holds, unchanged, under its own name and score.
 - It sends a message only to its destination or to a carrier that reports a strictly better score,
   and offers such a carrier every message that it doesn't report having. It carries a copy only if
-  its own score beats the giver's, and adds both scores to the copy's path.
+  its own score beats the giver's, and adds the time, both names and both scores to the copy's path.
 - It takes delivery only of its own mail, and of each message at most once.
-- It never holds, offers or takes a message whose receipt it knows, and never forgets a receipt.
-- It keeps a message that was written on it until it has the receipt.
-- It never carries more than its room. What it evicts has the lowest score of all that it carries,
-  and a lower one than the newcomer.
-- After a counted meeting, a break of up to ten minutes doesn't count again or raise the score, and
-  a longer one does count. That other radios' traffic during the break changes nothing is only tested.
+- It never holds, offers or takes a message whose receipt it knows. It never forgets a receipt, and
+  has one only by taking delivery or by being told.
+- It keeps a message that was written on it until it has the receipt. It loses one that it carries
+  only to a receipt or an eviction.
+- It never carries more than its room, which never changes. It evicts only when it's full. What it
+  evicts has the lowest score of all that it carries, and a lower one than the newcomer.
+- It counts a meeting at the first greeting that it hears over a new link, or after a break of more
+  than ten minutes, and at no other. That holds for any number of breaks, with any traffic from other
+  radios in between. Through shorter breaks the score doesn't fade, and rises only if a third radio
+  lends a better one.
 - Raising, borrowing and fading stay within 0 to 10,000. Time alone never raises a score, and a
   borrowed score is below its lender's.
 
+Two things are proved outside a radio. The network's test for a lost packet never loses one at 0%
+and always does at 100%, and a loss marks the link for the next minute. The median of a list of
+waits is its middle one.
+
+The proofs stop there. That the network tells each radio of its links at the right time, carries
+packets unchanged, acts on that mark and records what happened is only tested. So are collecting the
+waits and printing the report, including its paths.
+
 ## What's only tested
-The exact rates, the network and its faults, reading a season and the printed report are tested.
-Random seasons are compared with a separate minute-by-minute model, down to each handoff and final
-score. With random packet loss, a test checks that each copy moved over a live link from a radio
-that had it, and that each delivery's path is the one that its copy took. A script plays 120 days of
-51 radios and 6,000 messages, which takes a few seconds. That time only moves forward is checked at
-run time.
+- **The exact rates and the whole report.** On random seasons of up to four days, with outages, wipes
+  and links that lose all packets or none, the report has to match that of a separate
+  minute-by-minute model, character for character.
+- **The rules under partial loss,** where there's no single right report. On random seasons, tests
+  look at every radio in every minute. A copy moves only over a live link from a radio that has it, a
+  known receipt blocks it, a flicker counts once, a radio stays within its room and keeps its own
+  messages, a link is tried until it has nothing left to carry, and the recorded paths, scores and
+  holders are the real ones.
+- **The rate of loss.** Over 2,000 meetings at each of eight rates, each kind of packet has to get
+  through as often as it should, to within four standard deviations. Eleven seeds each have to give
+  their own report, and repeat it.
+- **Reading a season, and `sample`,** mostly by examples.
+- **A large season.** A script plays 120 days of 51 radios and 6,000 messages, which takes a few
+  seconds. It checks the printed paths, waits, holders and totals against the printed steps.
+
+## What's checked at run time
+The program would stop if a radio's clock went back, or if a message were written on a radio that
+already had its receipt.

@@ -1,7 +1,8 @@
 // A proof that a flickering link is one meeting, over a radio's whole life. Nothing calls it.
 part of radio
 
-// Each thing that the network can ask of a radio and that may change it.
+// Each thing that the network can ask of a radio and that may change it. A new method that edits a
+// Radio needs a case here, or the proof won't cover it.
 pub type Call =
   | advance_to(Minute)
   | link_up(RadioId)
