@@ -57,6 +57,38 @@ test "a wipe can lose a message, or let its destination take it again" with scen
   })
 }
 
+test "a radio that passes a message on and evicts it in one minute does so in that order"
+    with scenarios {
+  input = """
+    radio town
+    radio truck room 1
+    radio pack
+    radio camp
+    radio lake
+    1 05:00 meet truck lake 1m
+    1 05:10 send town lake
+    1 05:20 meet town truck 1m
+    1 07:00 meet truck camp 1m
+    1 07:00 meet pack lake 1m
+    1 07:10 send town camp
+    1 07:30 meet town truck 1m
+    1 07:30 meet truck pack 1m
+    """
+
+  story = """
+    Message 1, town to lake
+      Not delivered, and still held by town, pack
+        day 1 05:10  written on town
+        day 1 05:20  town (450) copied it to truck (3000)
+        day 1 07:30  truck (2940) copied it to pack (3000)
+        day 1 07:30  truck (2940) evicted it for message 2 (3000)
+    """
+
+  with_tool(() => {
+    expect run_command("play -", input: input).stdout.cut_text("\n\n").0 == story
+  })
+}
+
 test "an empty season has only totals" with scenarios {
   with_tool(() => {
     expect run_command("play -", input: "") == CommandResult {
