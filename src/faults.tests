@@ -13,18 +13,19 @@ test "under every fault, a copy moves only over a live link from a radio that ha
   world = random_world(seed, [0, 30, 60, 90], :busy)
   network = replay.play(season.parse(world.text()), seed)
   for story in network.journal.stories {
-    // The handoffs that brought each radio its copy. An offer may outlive a copy by its own minute.
+    // The handoffs that brought each radio its copy.
     var held = Map.of_pairs([(story.letter.from, List<RadioId>())])
-    var just_held = copy held, minute = -1, is_delivered = false
+    var arrived_at = Map<RadioId, Int>()  // A copy goes one hop in a minute.
+    var is_delivered = false
     for entry in story.entries {
-      if entry.at != minute { just_held = held }
       minute = entry.at
       match entry.happening {
         :copied(hop) => {
           expect world.link(Int(hop.giver), Int(hop.taker), minute) is not none
           expect hop.taker_score > hop.giver_score and not held.has(hop.taker)
-          expect just_held.has(hop.giver)
-          held[hop.taker] = just_held[hop.giver] + [hop.taker]
+          expect held.has(hop.giver) and arrived_at.get(hop.giver) != minute
+          held[hop.taker] = held[hop.giver] + [hop.taker]
+          arrived_at[hop.taker] = minute
         }
         :delivered(delivery) => {
           expect world.link(Int(delivery.giver), Int(story.letter.to), minute) is not none

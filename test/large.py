@@ -51,7 +51,7 @@ def holders(story):
     held = {written.removeprefix("written on ")}
     for _, what in later:
         if copied := re.search(r"copied it to (\S+)", what):
-            assert copied[1] not in held, story
+            assert what.split()[0] in held and copied[1] not in held, story
             held.add(copied[1])
         elif what.endswith("delivered it"):
             assert what.split()[0] in held, story
