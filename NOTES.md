@@ -21,8 +21,9 @@ SPEC.md is a brief, so these were decided here.
 7. The path that's printed is the one that the message took, with the scores that decided each step.
 
 ## Other rules
-- Links work both ways, and carry any number of messages in a minute. A copy goes to one more
-  carrier each minute, and a lost packet is tried again in the next.
+- Links work both ways, and carry any number of messages in a minute. A copy goes one hop from carrier
+  to carrier in a minute, and a lost packet is tried again in the next.
+- A minute's copies are all sent before any arrives, so its evictions are listed after them.
 - A greeting, a list of what a radio holds, each message and a delivery's receipt are separate
   packets. A message is sent only in answer to one of the first two, so it needs two to get through.
 - A meeting counts once a radio hears the other's greeting, so a link that loses everything raises no

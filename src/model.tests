@@ -29,6 +29,7 @@ data Model {
   meetings: [[Int; radio_count]; radio_count] = [[0; radio_count]; radio_count],
   handoffs: Int = 0,
   evictions: Int = 0,
+  evicted: List<(Int, Text)> = [],  // This minute's evictions, which are told after its copies.
 }
 
 fn Model.note(edit self, id: Int, what: Str) { @tales[id].lines.push("day {clock(@now)}  {what}") }
@@ -87,7 +88,7 @@ fn Model.offer(edit self, giver: Int, taker: Int, item: Item, room: Int) {
     loser = cargo.sorted_by(held => scores[held.to]).first() else return
     if scores[loser.to] >= scores[item.to] { return }
     newcomer = "message {item.id + 1} ({scores[item.to]})"
-    @note(loser.id, "{@scored(taker, loser.to)} evicted it for {newcomer}")
+    @evicted.push((loser.id, "{@scored(taker, loser.to)} evicted it for {newcomer}"))
     @evictions += 1
     @nodes[taker].items.retain(held => held.id != loser.id)
   }
@@ -150,6 +151,8 @@ fn Model.play_minute(edit self, world: World) {
       if is_better and not is_known { @offer(giver, taker, item, world.rooms[taker]) }
     }
   }
+
+  for (id, what) in replace(edit @evicted, []) { @note(id, what) }
 }
 
 fn length(minutes: Int) -> Text {

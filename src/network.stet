@@ -1,10 +1,10 @@
 // The simulated network, which carries packets between linked radios once a minute, and loses
 // some. It makes no routing decisions.
 import random
-import ./journal { Delivery, Eviction, Journal }
-import ./messages { Message }
+import ./journal { Delivery, Eviction, Happening, Journal }
+import ./messages { Message, MessageId }
 import ./minutes { Minute }
-import ./radio { Radio, Transfer }
+import ./radio { Arrival, Radio, Transfer }
 import ./score_book { RadioId }
 import ./season { Letter, Pair, Percent, RadioSetup }
 
@@ -119,7 +119,21 @@ pub fn Network.exchange(edit self) {
     }
   })
 
-  for (taker, transfer) in in_flight { @hand_over(taker, transfer) }
+  // A radio may evict a message that it has just sent on, so evictions are recorded last.
+  var evictions = List<(MessageId, Eviction)>()
+  for (taker, transfer) in in_flight {
+    :carried(hop, some(loser)) = @hand_over(taker, transfer) else continue
+    eviction = Eviction {
+      radio: taker,
+      score: @radio(taker).book.score(loser.destination),
+      newcomer: transfer.message.id,
+      newcomer_score: hop.taker_score,
+    }
+
+    evictions.push((loser.id, eviction))
+  }
+
+  for (id, eviction) in evictions { @journal.record(@now, id, :evicted(eviction)) }
 }
 
 fn Network.each_channel(edit self, visit: fn(edit Network, Channel)) {
@@ -143,7 +157,7 @@ fn Network.greet(edit self, channel: Channel) {
   deliveries = @radio(giver).deliveries(asker)
   if deliveries.is_empty() { return }
   for transfer in deliveries {
-    if not @loses_packet(channel) { @hand_over(asker, transfer) }
+    if not @loses_packet(channel) { _ = @hand_over(asker, transfer) }
   }
 
   if @loses_packet(channel) { return }
@@ -158,30 +172,19 @@ fn Network.offers(edit self, channel: Channel) -> List<Transfer> {
   @radio(channel.giver).offers(@radio(channel.asker).summary())
 }
 
-fn Network.hand_over(edit self, taker: RadioId, transfer: Transfer) {
+// Records a delivery or a copy, and leaves any eviction for the caller to record.
+fn Network.hand_over(edit self, taker: RadioId, transfer: Transfer) -> Arrival {
   Transfer { giver, giver_score, message } = transfer
-  match @radio(taker).receive(transfer) {
-    :refused => return
-    :delivered => {
-      delivery = Delivery { giver, giver_score, path: message.path }
-      @journal.record(@now, message.id, :delivered(delivery))
-    }
-    :carried(hop, evicted) => {
-      @journal.record(@now, message.id, :copied(hop))
-      if evicted is some(loser) {
-        eviction = Eviction {
-          radio: taker,
-          score: @radio(taker).book.score(loser.destination),
-          newcomer: message.id,
-          newcomer_score: hop.taker_score,
-        }
-
-        @journal.record(@now, loser.id, :evicted(eviction))
-      }
-    }
+  arrival = @radio(taker).receive(transfer)
+  happening: Happening = match arrival {
+    :refused => return arrival
+    :delivered => :delivered(Delivery { giver, giver_score, path: message.path })
+    :carried(hop, _) => :copied(hop)
   }
 
+  @journal.record(@now, message.id, happening)
   @mark_news(taker)
+  arrival
 }
 
 fn Network.record_drops(edit self, id: RadioId, dropped: [Message]) {
