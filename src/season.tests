@@ -28,6 +28,13 @@ test "a file that was saved on Windows is read" {
   expect parse("\u{feff}radio town\r\nradio truck\r\n").radios.size == 2
 }
 
+test "a file whose lines end in a lone CR is refused, even if it begins with a comment" {
+  expect parse("# My season\rradio town\rradio camp\r1 06:00 send town camp\r") fails BadLine {
+    number: 1,
+    ..,
+  }
+}
+
 // Returns what's wrong with a line that follows the declarations of a and b.
 fn problem_with(line: Str) -> Text {
   _ = parse("radio a\nradio b\n{line}") catch e {
