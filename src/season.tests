@@ -45,6 +45,23 @@ fn problem_with(line: Str) -> Text {
   "nothing"
 }
 
+// The characters at which Unicode says that a line must end.
+const line_ends = "\n\u{b}\u{c}\r\u{85}\u{2028}\u{2029}"
+
+test "a comment may hold any character but a line end, so it never hides the next line" {
+  for code in 0..=0x10ffff {
+    c = Char.of(u32(code)) else continue
+    text = "# note{c}radio town"
+    if c == '\n' {
+      expect parse(text).radios.size == 1
+    } else if line_ends.contains("{c}") {
+      expect parse(text) fails BadLine { number: 1, .. }
+    } else {
+      expect parse(text).radios.is_empty()
+    }
+  }
+}
+
 test problem_with {
   "radio a"                               => "radio a is already declared"
   "radio c d"                             => "expected radio NAME [room COUNT]"
