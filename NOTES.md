@@ -41,4 +41,6 @@ SPEC.md is a brief, so these were decided here.
 - Radios that are linked at once greet each other in the order that they were declared.
 - A day or a length has to be below 2^32, and `sample` makes up to 65,535 days. A season takes longer
   to play for each hour that a link is up, and for each minute that one loses packets.
-- A name is one word. A season with a control character outside a comment is refused.
+- A name is one word. Outside a comment, a control character other than a tab is refused, and so is
+  a mark that changes the direction of text.
+- A line ends in LF or CR LF. Any other line end, such as a lone CR, is refused even in a comment.

@@ -48,8 +48,11 @@ pub fn parse(input: Str) -> Season {
   season
 }
 
+fn is_line_end(c: Char) -> Bool { c is '\n'..='\r' | '\u{85}' | '\u{2028}' | '\u{2029}' }
+
 fn Parser.add_line(edit self, line: Str) {
-  if line.trim().starts_with("#") { return }
+  // A comment that has another kind of line end would hide what follows, so it's refused below.
+  if line.trim().starts_with("#") and not line.chars.any(is_line_end) { return }
 
   // Names and texts are printed later, so they mustn't be able to control a terminal.
   if line.chars.any(c => c != '\t' and c.is_unsafe_to_print()) {
