@@ -71,3 +71,18 @@ test "a hello that's heard twice changes nothing the second time" {
   expect town.hear(truck.hello())
     == Heard { is_new_meeting: false, has_learned: false, dropped: [] }
 }
+
+test "a hello that comes before its link is up isn't a second meeting" {
+  var town = Radio(town_id, 4)
+  hello = Radio(truck_id, 4).hello()
+
+  // Yesterday's link lost every packet.
+  town.link_up(truck_id)
+  town.link_down(truck_id)
+  town.advance_to(1440)
+
+  _ = town.hear(hello)
+  town.link_up(truck_id)
+  _ = town.hear(hello)
+  expect town.book.score(truck_id) == 3000
+}
