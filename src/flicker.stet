@@ -21,8 +21,8 @@ data Bystander {
 }
 
 // **One meeting.** Whatever calls a radio gets, for whatever radios, it counts a meeting with
-// `peer` at the first Hello after a break of more than ten minutes, and at no other. Between those,
-// the link's comings and goings neither raise the score nor let it fade.
+// `peer` at the first Hello over a live link after a break of more than ten minutes, and at no
+// other. Between those, the link's comings and goings neither raise the score nor let it fade.
 pub fn counts_each_meeting_once(id: RadioId, room: Size, peer: RadioId, calls: [Call]) -> Bool {
   claim result
 
@@ -56,10 +56,10 @@ pub fn counts_each_meeting_once(id: RadioId, room: Size, peer: RadioId, calls: [
       :hear(hello) => {
         heard = radio.hear(hello)
         if hello.from == peer {
-          is_first = seen.has_linked and not seen.has_heard
+          is_first = seen.is_linked and not seen.has_heard
           if heard.is_new_meeting != is_first { return false }
           if is_first { expected = scores.raised(before) }
-          seen.has_heard = seen.has_linked
+          seen.has_heard = seen.has_heard or seen.is_linked
         } else {
           // A third radio may lend a better score.
           expected = max(before, radio.book.score(peer))
@@ -74,6 +74,43 @@ pub fn counts_each_meeting_once(id: RadioId, room: Size, peer: RadioId, calls: [
   }
 
   true
+}
+
+// **No pumping.** However its links come and go, and whenever Hellos arrive, a radio never counts
+// two meetings with `peer` within ten minutes. This doesn't rely on the bystander's idea of a
+// meeting.
+pub fn meetings_are_spaced(id: RadioId, room: Size, peer: RadioId, calls: [Call]) -> Bool {
+  claim result
+
+  var radio = Radio(id, room), counted_at: Minute? = none
+  for call in calls {
+    invariant if counted_at is some(at) { holds_off(radio.book, peer, at) }
+
+    match call {
+      :advance_to(now) => radio.advance_to(now)
+      :link_up(other) => radio.link_up(other)
+      :link_down(other) => radio.link_down(other)
+      :hear(hello) => {
+        heard = radio.hear(hello)
+        if hello.from == peer and heard.is_new_meeting {
+          if counted_at is some(at) and radio.book.now - at <= 10 { return false }
+          counted_at = radio.book.now
+        }
+      }
+      :hear_receipts(receipts) => _ = radio.hear_receipts(receipts)
+      :write(message, destination) => radio.write(message, destination)
+      :receive(transfer) => _ = radio.receive(transfer)
+    }
+  }
+
+  true
+}
+
+// Whether the meeting that was counted at `at` still stands, unless that was over ten minutes ago.
+spec fn holds_off(book: ScoreBook, peer: RadioId, at: Minute) -> Bool {
+  if book.now - at > 10 { return true }
+  meeting = book.meetings.get(peer) else return false
+  meeting.is_counted and at <= book.now and at <= (meeting.dropped_at else book.now)
 }
 
 spec fn Bystander.agrees_with(self, book: ScoreBook, peer: RadioId) -> Bool {
