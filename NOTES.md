@@ -26,8 +26,8 @@ SPEC.md is a brief, so these were decided here.
 - A minute's copies are all sent before any arrives, so its evictions are listed after them.
 - A greeting, a list of what a radio holds, each message and a delivery's receipt are separate
   packets. A message is sent only in answer to one of the first two, so it needs two to get through.
-- A meeting counts once a radio hears the other's greeting, so a link that loses everything raises no
-  score.
+- A meeting counts once a radio hears the other's greeting while their link is up, so a link that
+  loses everything raises no score.
 - Contacts between the same two radios that overlap are one link, with the lowest of their losses.
 - Of messages with equally low scores, the one that has been carried longest is evicted. A newcomer
   that only ties is refused, and refusals aren't reported.

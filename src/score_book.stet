@@ -87,14 +87,14 @@ pub fn ScoreBook.link_down(edit self, peer: RadioId) {
   }
 }
 
-// Notes that `peer` was heard. If that's the first time in this meeting, it raises the score for
-// `peer` and returns true.
+// Notes that `peer` was heard. If their link is up and that's the first time in this meeting, it
+// raises the score for `peer` and returns true.
 pub fn ScoreBook.count_meeting(edit self, peer: RadioId) -> Bool {
   claim @score(peer)
     == if result { scores.raised((old self).score(peer)) } else { (old self).score(peer) }
 
   edit meeting = @meetings.get(peer) else return false
-  if meeting.is_counted { return false }
+  if meeting.is_counted or meeting.dropped_at is not none { return false }
   meeting.is_counted = true
   @known[peer] = scores.raised(@score(peer))
   true
