@@ -15,16 +15,27 @@ fn scored(season: Season, radio: RadioId, score: Score) -> Text { "{season.name(
 
 // Returns a paragraph for each message, and then the totals.
 pub fn messages_text(season: Season, network: Network) -> Text {
+  holders = holders_by_message(network)
   var text = ""
   for index, story in network.journal.stories {
-    text.add(story_text(season, network, MessageId(index), story))
+    text.add(story_text(season, MessageId(index), story, holders[index]))
     text.add("\n")
   }
 
   text + totals_text(network.journal.stories)
 }
 
-fn story_text(season: Season, network: Network, id: MessageId, story: Story) -> Text {
+// Returns the radios that still hold each message.
+fn holders_by_message(network: Network) -> List<List<RadioId>> {
+  var holders = List.filled(network.journal.stories.size, List<RadioId>())
+  for radio in network.radios {
+    for id in radio.bag.held_ids() { holders[Int(id)].push(radio.id) }
+  }
+
+  holders
+}
+
+fn story_text(season: Season, id: MessageId, story: Story, holders: [RadioId]) -> Text {
   writer = season.name(story.letter.from)
   var text = "Message {number(id)}, {writer} to {season.name(story.letter.to)}"
   if not story.letter.text.is_empty() { text.add(": {story.letter.text}") }
@@ -34,7 +45,7 @@ fn story_text(season: Season, network: Network, id: MessageId, story: Story) -> 
     took = minutes.length_text(at - story.written_at)
     text.add("\n  Delivered in {took} by {path_text(season, story, delivery)}\n")
   } else {
-    text.add("\n  Not delivered, and {holders_text(season, network, id)}\n")
+    text.add("\n  Not delivered, and {holders_text(season, holders)}\n")
   }
 
   text.add("    day {minutes.text(story.written_at)}  written on {writer}\n")
@@ -57,12 +68,8 @@ fn path_text(season: Season, story: Story, delivery: Delivery) -> Text {
   radios.map(radio => Text(season.name(radio))).join(" > ")
 }
 
-fn holders_text(season: Season, network: Network, id: MessageId) -> Text {
-  var names = List<Str>()
-  for radio in network.radios {
-    if radio.bag.holds(id) { names.push(season.name(radio.id)) }
-  }
-
+fn holders_text(season: Season, holders: [RadioId]) -> Text {
+  names = holders.map(radio => Text(season.name(radio)))
   if names.is_empty() { "no copy is left" } else { "still held by {names.join(", ")}" }
 }
 
