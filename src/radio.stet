@@ -69,6 +69,7 @@ pub fn Radio.link_down(edit self, peer: RadioId) {
 pub fn Radio.write(edit self, id: MessageId, destination: RadioId) {
   claim @bag.own == old @bag.own + [Message { id, destination, path: [] }]
   claim identical(@bag.cargo, old @bag.cargo) and identical(@book, old @book)
+  claim identical(@bag.receipts, old @bag.receipts)
 
   @bag.write(Message { id, destination })
 }
