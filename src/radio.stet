@@ -24,6 +24,7 @@ pub data Heard { is_new_meeting: Bool, has_learned: Bool, dropped: List<Message>
 pub type Arrival = delivered | carried(hop: Hop, evicted: Message?) | refused
 
 pub type Radio { pub readonly id: RadioId, pub readonly book: ScoreBook, pub readonly bag: Mailbag }
+  claim @book.owner == @id
   claim every method { @id == old @id and @bag.room == old @bag.room }
 
   // Nothing that a radio hears can make it forget a receipt, or give up on its own message.
@@ -98,6 +99,20 @@ pub fn Radio.hear(edit self, hello: Hello) -> Heard {
     other == hello.from
       or @book.score(other) == (old @book).score(other)
       or (old @book).score(other) < @book.score(other) < score_for(hello.known, other)
+  }
+
+  // A new meeting closes 30% of the distance to the top.
+  spec before = (old @book).score(hello.from)
+  claim if result.is_new_meeting {
+    @book.score(hello.from) == before + (10_000 - before) * 3 / 10
+  }
+
+  // It does borrow, for every third radio, and exactly half of the two scores' product.
+  claim every other: RadioId {
+    if other != hello.from and other != @id {
+      lent = @book.score(hello.from) * score_for(hello.known, other) / 20_000
+      @book.score(other) == max((old @book).score(other), lent)
+    }
   }
 
   // A radio knows every receipt that it has been told of.

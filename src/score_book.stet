@@ -41,7 +41,7 @@ fn hours_apart(meeting: Meeting?, from: Minute, to: Minute) -> Size {
 }
 
 pub type ScoreBook {
-  owner: RadioId,
+  pub readonly owner: RadioId,
   pub readonly now: Minute = 0,
   pub readonly known: Scores = Map(),
   pub readonly meetings: Map<RadioId, Meeting> = Map(),
@@ -108,6 +108,13 @@ pub fn ScoreBook.borrow(edit self, peer: RadioId, theirs: Scores) -> Bool {
   claim every other: RadioId {
     @score(other) == (old self).score(other)
       or (old self).score(other) < @score(other) < score_for(theirs, other)
+  }
+
+  claim every other: RadioId {
+    if other != @owner and other != peer {
+      @score(other)
+        == max((old self).score(other), scores.borrowed(@score(peer), score_for(theirs, other)))
+    }
   }
 
   to_peer = @score(peer)

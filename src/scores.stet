@@ -23,6 +23,7 @@ pub fn borrowed(to_acquaintance: Score, onward: Score) -> Score {
   // Hearsay is worth less than its source's own score, so two radios can't talk each other up.
   claim result < onward or result == 0
   claim result <= to_acquaintance
+  claim result == to_acquaintance * onward / 20_000
 
   to_acquaintance * onward / max_score * borrowed_percent / 100
 }
