@@ -23,6 +23,7 @@ data Bystander {
 // **One meeting.** Whatever calls a radio gets, for whatever radios, it counts a meeting with
 // `peer` at the first Hello over a live link after a break of more than ten minutes, and at no
 // other. Between those, the link's comings and goings neither raise the score nor let it fade.
+// Outside a meeting, it does fade.
 pub fn counts_each_meeting_once(id: RadioId, room: Size, peer: RadioId, calls: [Call]) -> Bool {
   claim result
 
@@ -34,8 +35,13 @@ pub fn counts_each_meeting_once(id: RadioId, room: Size, peer: RadioId, calls: [
     var expected = before
     match call {
       :advance_to(now) => {
+        was_apart = not seen.has_heard or seen.minutes_apart > 10
+        hours = now / 60 - radio.book.now / 60
         if not seen.is_linked { seen.minutes_apart += now - radio.book.now }
         radio.advance_to(now)
+
+        // Once the meeting is over, each hour lowers the score until it's gone.
+        if was_apart and radio.book.score(peer) > max(before - hours, 0) { return false }
 
         // Outside a meeting, the score may fade.
         if not seen.has_heard or seen.minutes_apart > 10 {

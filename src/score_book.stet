@@ -51,6 +51,16 @@ pub fn ScoreBook.new(owner: RadioId) -> ScoreBook { ScoreBook { owner } }
 
 pub fn ScoreBook.score(self, destination: RadioId) -> Score { score_for(@known, destination) }
 
+// Whether the score has lost at least a point for each hour up to `now`, unless a meeting was going
+// on.
+spec fn ScoreBook.has_faded(self, before: ScoreBook, other: RadioId, now: Minute) -> Bool {
+  is_meeting = before.meetings.get(other) is some(meeting)
+    and meeting.is_counted
+    and not meeting.is_over(before.now)
+
+  is_meeting or @score(other) <= max(before.score(other) - (now / 60 - before.now / 60), 0)
+}
+
 // Moves the clock forward, and fades the scores by the hours that pass.
 pub fn ScoreBook.advance_to(edit self, now: Minute) {
   require now >= @now
@@ -61,10 +71,16 @@ pub fn ScoreBook.advance_to(edit self, now: Minute) {
     if meeting.is_counted and not meeting.is_over(now) { @score(other) == (old self).score(other) }
   }
 
+  // Outside a meeting, each hour lowers a score until it's gone.
+  claim every other: RadioId { @has_faded(old self, other, now) }
+
   claim @now == now and identical(@meetings, old @meetings)
 
   if now / minutes.per_hour > @now / minutes.per_hour {
-    for other in @known.keys() {
+    others = @known.keys()
+    for done, other in others {
+      invariant every radio in others[..done] { @has_faded(old self, radio, now) }
+
       @known[other] = scores.faded(@score(other), hours_apart(@meetings.get(other), @now, now))
     }
   }
