@@ -11,7 +11,8 @@ Build it with `stet release -o out/meets`, and then:
 
 `sample` makes up a season for two trucks, four packs, two camps and a town. `play --scores` adds a
 table of the final scores, and `play --seed N` changes which packets a lossy link loses. It exits
-with 1 for a mistake in the season, and with 2 for a wrong option or a file that can't be read.
+with 1 for a mistake in the season, with 2 for a wrong option or a file that can't be read, and with
+3 if the output can't be written.
 
     Message 2, town to camp: Seedlings arrive on Friday
       Delivered in 17h 0m by town > truck > camp
@@ -47,8 +48,8 @@ It keeps a score from 0 to 10,000 for reaching each other radio. All arithmetic 
 
 - **Meeting** a radio raises the score for it by 30% of the distance to 10,000. A link that's back
   within ten minutes is the same meeting.
-- **Borrowing.** While A can hear B, its score for C is at least half of A's for B × B's for C
-  ÷ 10,000.
+- **Borrowing.** Each time that A hears B's greeting, its score for C becomes at least half of A's
+  for B × B's for C ÷ 10,000.
 - **Fading.** On each hour, a score loses 1%, unless that meeting is still going on.
 - **Copying.** It delivers what's addressed to the radios that it hears. Then it copies other
   messages to any linked radio that has a strictly better score for their destination, and keeps its
@@ -76,12 +77,14 @@ These hold for one radio, whatever packets reach it, until it's wiped.
   only to a receipt or an eviction.
 - It never carries more than its room, which never changes. It evicts only when it's full. What it
   evicts has the lowest score of all that it carries, and a lower one than the newcomer.
-- It counts a meeting at the first greeting that it hears over a new link, or after a break of more
-  than ten minutes, and at no other. That holds for any number of breaks, with any traffic from other
-  radios in between. Through shorter breaks the score doesn't fade, and rises only if a third radio
-  lends a better one.
-- Raising, borrowing and fading stay within 0 to 10,000. Time alone never raises a score, and a
-  borrowed score is below its lender's.
+- It counts a meeting at the first greeting that it hears over a live link that's new, or back from a
+  break of more than ten minutes, and at no other. That holds for any number of breaks, with any
+  traffic from other radios in between. Through shorter breaks the score doesn't fade, and rises only
+  if a third radio lends a better one. It never counts two meetings with one radio within ten
+  minutes.
+- Raising, borrowing and fading stay within 0 to 10,000. It raises and borrows by exactly the amounts
+  above, and a borrowed score is below its lender's. Time alone never raises a score, and once a
+  meeting is over, each hour takes at least a point until none is left.
 
 Two things are proved outside a radio. The network's test for a lost packet never loses one at 0%
 and always does at 100%, and a loss marks the link for the next minute. The median of a list of
@@ -92,7 +95,7 @@ packets unchanged, acts on that mark and records what happened is only tested. S
 waits and printing the report, including its paths.
 
 ## What's only tested
-- **The exact rates and the whole report.** On random seasons of up to four days, with outages, wipes
+- **The exact rate of fading, and the whole report.** On random seasons of up to four days, with outages, wipes
   and links that lose all packets or none, the report has to match that of a separate
   minute-by-minute model, character for character.
 - **The rules under partial loss,** where there's no single right report. On random seasons, tests
@@ -105,7 +108,8 @@ waits and printing the report, including its paths.
   their own report, and repeat it.
 - **Reading a season, and `sample`,** mostly by examples.
 - **A large season.** A script plays 120 days of 51 radios and 6,000 messages, which takes a few
-  seconds. It checks the printed paths, waits, holders and totals against the printed steps.
+  seconds. It checks the printed paths, waits, holders and totals against the printed steps. Another
+  gives the report of 400,000 messages a time limit.
 
 ## What's checked at run time
 The program would stop if a radio's clock went back, or if a message were written on a radio that
