@@ -20,6 +20,13 @@ data Bystander {
   has_heard: Bool = false,  // Whether a Hello has come since the last long break ended.
 }
 
+// Returns how often the clock will strike the hour between two times, once any meeting has ended.
+fn Bystander.hours_after_meeting(self, from: Minute, to: Minute) -> Int {
+  if @has_heard and @is_linked { return 0 }
+  minutes_left = if @has_heard { max(10 - @minutes_apart, 0) } else { 0 }
+  max(to / 60 - (from + minutes_left) / 60, 0)
+}
+
 // **One meeting.** Whatever calls a radio gets, for whatever radios, it counts a meeting with
 // `peer` at the first Hello over a live link after a break of more than ten minutes, and at no
 // other. Between those, the link's comings and goings neither raise the score nor let it fade.
@@ -35,13 +42,12 @@ pub fn counts_each_meeting_once(id: RadioId, room: Size, peer: RadioId, calls: [
     var expected = before
     match call {
       :advance_to(now) => {
-        was_apart = not seen.has_heard or seen.minutes_apart > 10
-        hours = now / 60 - radio.book.now / 60
+        hours = seen.hours_after_meeting(radio.book.now, now)
         if not seen.is_linked { seen.minutes_apart += now - radio.book.now }
         radio.advance_to(now)
 
         // Once the meeting is over, each hour lowers the score until it's gone.
-        if was_apart and radio.book.score(peer) > max(before - hours, 0) { return false }
+        if radio.book.score(peer) > max(before - hours, 0) { return false }
 
         // Outside a meeting, the score may fade.
         if not seen.has_heard or seen.minutes_apart > 10 {

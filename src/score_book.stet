@@ -51,14 +51,10 @@ pub fn ScoreBook.new(owner: RadioId) -> ScoreBook { ScoreBook { owner } }
 
 pub fn ScoreBook.score(self, destination: RadioId) -> Score { score_for(@known, destination) }
 
-// Whether the score has lost at least a point for each hour up to `now`, unless a meeting was going
-// on.
+// Whether the score has lost at least a point for each hour apart, up to `now`.
 spec fn ScoreBook.has_faded(self, before: ScoreBook, other: RadioId, now: Minute) -> Bool {
-  is_meeting = before.meetings.get(other) is some(meeting)
-    and meeting.is_counted
-    and not meeting.is_over(before.now)
-
-  is_meeting or @score(other) <= max(before.score(other) - (now / 60 - before.now / 60), 0)
+  hours = hours_apart(before.meetings.get(other), before.now, now)
+  @score(other) <= max(before.score(other) - hours, 0)
 }
 
 // Moves the clock forward, and fades the scores by the hours that pass.
