@@ -9,10 +9,10 @@ Build it with `stet release -o out/meets`, and then:
     out/meets play seasons/first-days.txt --scores
     out/meets sample --days 60 --seed 4 | out/meets play -
 
-`sample` makes up a season for two trucks, four packs, two camps and a town. `play --scores` adds a
-table of the final scores, and `play --seed N` changes which packets a lossy link loses. It exits
-with 1 for a mistake in the season, with 2 for a wrong option or a file that can't be read, and with
-3 if the output can't be written.
+`sample` makes up a season for two trucks, four packs, two camps and a town, of up to 3,650 days.
+`play --scores` adds a table of the final scores, and `play --seed N` changes which packets a lossy
+link loses. It exits with 1 for a mistake in the season, with 2 for a wrong option or a file that
+can't be read, and with 3 if the output can't be written.
 
     Message 2, town to camp: Seedlings arrive on Friday
       Delivered in 17h 0m by town > truck > camp

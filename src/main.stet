@@ -18,8 +18,8 @@ data Play {
 }
 
 data Sample {
-  days: u16 = 30,  // how long the season lasts
-  seed: Int = 1,   // decides who meets whom, and when
+  days: sample.Days = 30,  // how long the season lasts
+  seed: Int = 1,           // decides who meets whom, and when
 }
 
 Command is cli.Cli

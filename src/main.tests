@@ -128,6 +128,15 @@ test "a made-up season can be played" with scenarios {
   })
 }
 
+test "a made-up season has at most 3650 days" with scenarios {
+  with_tool(() => {
+    expect run_command("sample --days 3650").stdout.contains("\n3650 ")
+    stderr = "meets: --days must be 0 to 3650 (see --help)\n"
+    expect run_command("sample --days 3651") == CommandResult { exit_code: 2, stderr }
+    expect run_command("sample --days 70000") == CommandResult { exit_code: 2, stderr }
+  })
+}
+
 // Some of these differ only in their sign or their high bits.
 const seeds: List<Int> = [
   0,

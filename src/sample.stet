@@ -2,6 +2,9 @@
 import random
 import ./minutes
 
+// This leaves the last day's meetings and outages time to end before a season has to.
+pub type Days = Int where 0 <= it <= 3650
+
 table Unit    | room: Int {
   town        | 40
   lake_truck  | 8
@@ -50,9 +53,9 @@ data Line { at: Int, action: Text }
 type Author { rng: random.Rng, lines: List<Line> = [] }
 
 // Returns the text of a season file.
-pub fn season_text(days: u16, seed: Int) -> Text {
+pub fn season_text(days: Days, seed: Int) -> Text {
   var author = Author { rng: random.new(seed) }
-  for day in 0..Int(days) { author.add_day(day * minutes.per_day) }
+  for day in 0..days { author.add_day(day * minutes.per_day) }
 
   var text = ""
   for unit in Unit.all { text.add("radio {unit.name} room {unit.room}\n") }
