@@ -43,6 +43,9 @@ marks the steps of the copy that arrived first.
 `loss` is the chance that each packet is lost. A radio that's `off` has no links but keeps its
 memory, and `wipe` erases its messages, receipts and scores.
 
+An event has to begin by day 3660, and a `meet` or an `off` has to be over by the midnight that ends
+that day. There's no limit on radios, messages or meetings.
+
 ## What each radio does
 It keeps a score from 0 to 10,000 for reaching each other radio. All arithmetic rounds down.
 

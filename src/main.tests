@@ -110,6 +110,32 @@ test "a season that's wrong exits with 1, and one that can't be read with 2" wit
   })
 }
 
+test "a season may use the last minute of day 3660, and no more" with scenarios {
+  input = "radio a\nradio b\n3660 23:59 send a b Last call\n3660 23:59 meet a b 1m\n"
+  stdout = """
+    Message 1, a to b: Last call
+      Delivered in 0m by a > b
+        day 3660 23:59  written on a
+      * day 3660 23:59  a (3000) delivered it
+        day 3660 23:59  a got the receipt and dropped it
+
+    Delivered 1 of 1 message, with a median wait of 0m. 0 handoffs to carriers, 0 evictions.
+
+    Each row's score (and meetings) for each column, at day 3661 00:00:
+              a         b
+    a         -  3000 (1)
+    b  3000 (1)         -
+
+    """
+
+  too_long = "radio a\nradio b\n1 09:00 send a b\n3660 23:59 meet a b 2m\n"
+  with_tool(() => {
+    expect run_command("play - --scores", input: input) == CommandResult { stdout }
+    expect run_command("play -", input: too_long)
+      == CommandResult { exit_code: 1, stderr: "meets: line 4: a season has to end by day 3660\n" }
+  })
+}
+
 test "a reader that goes away ends the tool with 141" with scenarios {
   with_tool(() => {
     process = start_command("play season")

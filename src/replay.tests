@@ -106,7 +106,11 @@ test "a carrier that has the receipt isn't given the message again" {
 
 test "an empty season, and one far in the future, end at once" {
   expect play(season.parse(""), 1).now == 0
-  expect played(["1 06:00 send town camp", "4000000000 06:00 meet town camp 1m"]).carriers(0) == []
+
+  given = season.parse(cast + "1 06:00 send town camp\n3660 06:00 meet town camp 1m")
+  var minutes_played = 0
+  network = play_watched(given, 1, _ => { minutes_played += 1 })
+  expect network.carriers(0) == [] and minutes_played == 3
 }
 
 test "a lossy link keeps trying, delivers once and is still one meeting" (seed: Int) {

@@ -25,3 +25,9 @@ test "the radios learn which truck serves which camp" {
     expect delivered > 0 and by_truck * 10 >= delivered * 8
   }
 }
+
+// Meetings and outages run on past the day that they belong to.
+test "every made-up event is over in the ten days that a season has to spare" (seed: Int) {
+  end = replay.play(season.parse(season_text(3, seed)), seed).now
+  expect end <= (3 + 10) * minutes.per_day
+}

@@ -3,6 +3,7 @@ import ./minutes { Minute }
 import ./score_book { RadioId }
 
 const default_room = 20
+const last_day = 3660
 
 pub data RadioSetup { name: Text, room: Size }
 
@@ -21,6 +22,15 @@ pub data Outage { radio: RadioId, until: Minute }
 pub type Action = meet(Contact) | send(Letter) | off(Outage) | wipe(RadioId)
 
 pub data Event { at: Minute, action: Action }
+
+// Whether it begins by the last day, and is over by the midnight that ends that day.
+fn Event.is_in_season(self) -> Bool {
+  end = last_day * minutes.per_day
+  match @action {
+    :meet(Contact { until, .. }) | :off(Outage { until, .. }) => until <= end
+    :send(_) | :wipe(_) => @at < end
+  }
+}
 
 // A RadioId is a position in `radios`. The events are in the order that they happen.
 pub data Season { radios: List<RadioSetup> = [], events: List<Event> = [] }
@@ -65,7 +75,12 @@ fn Parser.add_line(edit self, line: Str) {
     ["radio", ..] => @add_radio(words[1..])
     [day, time, verb, ..] => {
       at = minutes.parse(day, time) else fail expected("a day and a time, as in 1 06:30")
-      @season.events.push(Event { at, action: @action(at, verb, words[3..]) })
+      event = Event { at, action: @action(at, verb, words[3..]) }
+      if not event.is_in_season() {
+        fail Problem { text: "a season has to end by day {last_day}" }
+      }
+
+      @season.events.push(event)
     }
     else => fail expected("radio NAME, or DAY HH:MM and what happens")
   }

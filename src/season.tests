@@ -80,5 +80,21 @@ test problem_with {
   "1 06:00 send a"                        => "expected send FROM TO [TEXT]"
   "1 06:00 send b b"                      => "expected two different radios"
   "1 06:00 send a b \u{1b}"               => "the line has a control character"
-  "4294967295 23:59 meet a b 4294967295d" => "nothing"
+  "4294967295 23:59 meet a b 4294967295d" => "a season has to end by day 3660"
+}
+
+test "an event may last until the midnight that ends day 3660, and not a minute more" {
+  (latest, too_late) = each(
+    ("3660 23:59 send a b", "3661 00:00 send a b"),
+    ("3660 23:59 wipe a", "3661 00:00 wipe a"),
+    ("3660 23:59 meet a b 1m", "3660 23:59 meet a b 2m"),
+    ("3660 23:59 meet a b 1m", "3661 00:00 meet a b 1m"),
+    ("3660 23:00 off a 1h", "3660 23:01 off a 1h"),
+    ("1 00:00 meet a b 3660d", "1 00:01 meet a b 3660d"),
+    ("1 00:00 meet a b 3660d loss 100%", "1 00:01 meet a b 3660d loss 100%"),
+    ("7 06:00 send a b", "20270107 06:00 send a b"),
+  )
+
+  expect problem_with(latest) == "nothing"
+  expect problem_with(too_late) == "a season has to end by day 3660"
 }

@@ -10,3 +10,10 @@ code=0
 "$PROGRAM" play missing 2> err || code=$?
 test "$code" = 2
 grep -q 'no such file or folder' err
+
+# The longest season that `sample` makes can be played.
+for seed in 1 2 3; do
+  "$PROGRAM" sample --days 3650 --seed "$seed" > longest
+  "$PROGRAM" play longest > out
+  tail -n 1 out | grep -q '^Delivered '
+done
