@@ -40,8 +40,9 @@ marks the steps of the copy that arrived first.
     2 12:00 meet truck camp 1h
     3 08:00 wipe truck
 
-`loss` is the chance that each packet is lost. A radio that's `off` has no links but keeps its
-memory, and `wipe` erases its messages, receipts and scores.
+`loss` is the chance that each packet is lost. A `meet` with `loss 100%` is no link at all, though
+the season lasts until it ends. A radio that's `off` has no links but keeps its memory, and `wipe`
+erases its messages, receipts and scores.
 
 An event has to begin by day 3660, and a `meet` or an `off` has to be over by the midnight that ends
 that day. There's no limit on radios, messages or meetings.
@@ -99,7 +100,7 @@ waits and printing the report, including its paths.
 
 ## What's only tested
 - **The exact rate of fading, and the whole report.** On random seasons of up to four days, with outages, wipes
-  and links that lose all packets or none, the report has to match that of a separate
+  and contacts that lose all packets or none, the report has to match that of a separate
   minute-by-minute model, character for character.
 - **The rules under partial loss,** where there's no single right report. On random seasons, tests
   look at every radio in every minute. A copy moves only over a live link from a radio that has it, a

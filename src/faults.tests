@@ -3,6 +3,7 @@ import ./journal { Journal }
 import ./messages { MessageId }
 import ./radio { Radio }
 import ./replay
+import ./report
 import ./score_book { RadioId }
 import ./season
 import ./worlds { World, radio_count, random_world }
@@ -76,9 +77,7 @@ fn Film.is_wiped(self, radio: Int, now: Int) -> Bool {
 }
 
 // Whether any packet could pass between two radios in this minute.
-fn Film.can_talk(self, a: Int, b: Int, now: Int) -> Bool {
-  @world.link(a, b, now) is some(loss) and loss < 100
-}
+fn Film.can_talk(self, a: Int, b: Int, now: Int) -> Bool { @world.link(a, b, now) is not none }
 
 fn Film.knows(self, radio: Int, now: Int, id: Int) -> Bool {
   @frames[now].radios[radio].bag.receipts.has(id)
@@ -239,4 +238,18 @@ test "under every fault, a link is tried again until it has nothing left to carr
       }
     }
   }
+}
+
+test "under every fault, a contact that loses everything changes nothing but the end" (seed: Int) {
+  set_time_limit(120s)
+  world = random_world(seed, [0, 30, 60, 90, 100, 100], :busy)
+  without = World { ..world, plans: world.plans.filter(plan => plan.kind is not :meet(100)) }
+
+  // The outage links nobody, and makes the second season last as long as the first.
+  ending = "{worlds.clock(world.end() - 1)} off spare 1m"
+  given = season.parse("{world.text()}radio spare")
+  played = replay.play(given, seed)
+  expected = replay.play(season.parse("{without.text()}radio spare\n{ending}"), seed)
+  expect report.messages_text(given, played) == report.messages_text(given, expected)
+  expect report.scores_text(given, played) == report.scores_text(given, expected)
 }

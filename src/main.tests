@@ -89,6 +89,45 @@ test "a radio that passes a message on and evicts it in one minute does so in th
   })
 }
 
+// Expects this whole report from `play --scores`.
+fn expect_report(input: Str, report_lines: Str) {
+  with_tool(() => {
+    expect run_command("play - --scores", input: input)
+      == CommandResult { stdout: "{report_lines}\n" }
+  })
+}
+
+test "a contact that loses everything is no link, but the season lasts until it ends"
+    with scenarios {
+  input = """
+    radio truck
+    radio camp
+    radio pack
+    1 09:00 meet truck camp 5m
+    1 09:05 meet truck camp 4d loss 100%
+    2 09:00 meet truck camp 5m
+    2 10:00 meet pack camp 5m
+    2 10:30 meet pack camp 5m
+    2 11:00 send pack camp The truck is not in range
+    2 11:30 meet pack truck 5m
+    3 09:00 meet truck camp 5m
+    """
+
+  expect_report(input, """
+    Message 1, pack to camp: The truck is not in range
+      Not delivered, and still held by pack
+        day 2 11:00  written on pack
+
+    Delivered 0 of 1 message. 0 handoffs to carriers, 0 evictions.
+
+    Each row's score (and meetings) for each column, at day 5 09:05:
+              truck      camp      pack
+    truck         -  3402 (3)  1461 (1)
+    camp   3402 (3)         -  2475 (2)
+    pack   1860 (1)  2475 (2)         -
+    """)
+}
+
 test "an empty season has only totals" with scenarios {
   with_tool(() => {
     expect run_command("play -", input: "") == CommandResult {

@@ -15,10 +15,12 @@ fn Conditions.next_change(self) -> Minute? {
   (@contacts.map(contact => contact.until) + @outages.map(outage => outage.until)).min()
 }
 
-// Contacts between the same two radios that overlap make one link, as good as the best of them.
+// Contacts between the same two radios that overlap make one link, as good as the best of them. One
+// that loses everything makes none.
 fn Conditions.links(self) -> List<Link> {
   var losses = Map<Pair, Percent>()
   for contact in @contacts {
+    if contact.loss == 100 { continue }
     if @outages.any(outage => contact.pair.has(outage.radio)) { continue }
     edit loss = losses.get_or_insert(contact.pair, contact.loss)
     loss = min(loss, contact.loss)

@@ -133,6 +133,15 @@ test "a link that loses everything carries nothing, unless a better one overlaps
   expect played(dead + ["1 06:30 meet town camp 1m"]).carriers(0) == []
 }
 
+test "a contact that loses everything doesn't join meetings, and one that loses 99% does" {
+  (loss, meetings, score) = each((100, 30, 6649), (99, 1, 3000))
+  daily = List.filled_by(30, day => "{day + 1} 09:00 meet truck camp 30m")
+  between = "1 09:30 meet truck camp 29d loss {loss}%"
+  network = played([between, daily.join("\n")])
+  expect network.journal.meetings.get((truck, camp)) == meetings
+  expect network.radios[1].book.score(camp) == score
+}
+
 test "a radio that's off has no links, and keeps its messages" {
   network = played([
     "1 05:00 off town 2h",

@@ -63,6 +63,7 @@ pub fn World.link(self, a: Int, b: Int, now: Int) -> Int? {
   for plan in @plans {
     if not plan.covers(now) { continue }
     if plan.kind is :off and (plan.a == a or plan.a == b) { return none }
+    if plan.kind is :meet(100) { continue }
     if plan.kind is :meet(loss) and [(a, b), (b, a)].has((plan.a, plan.b)) { losses.push(loss) }
   }
 
