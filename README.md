@@ -22,8 +22,10 @@ can't be read, and with 3 if the output can't be written.
         day 2 09:00  truck got the receipt and dropped it
         day 2 17:00  town got the receipt and dropped it
 
-A number in parentheses is that radio's score for the message's destination at that moment. A star
-marks the steps of the copy that arrived first.
+A number in parentheses is that radio's score for the message's destination at that moment. A
+10000 means that the radio was in range of the destination, since a learned score never gets that
+high. A `delivered it` line and the `--scores` table always show learned scores. A star marks the
+steps of the copy that arrived first.
 
 ## A season
 
@@ -55,6 +57,11 @@ It keeps a score from 0 to 10,000 for reaching each other radio. All arithmetic 
 - **Borrowing.** Each time that A hears B's greeting, its score for C becomes at least half of A's
   for B × B's for C ÷ 10,000.
 - **Fading.** On each hour, a score loses 1%, unless that meeting is still going on.
+- **In range.** A radio is in range of another while their link is up and it has counted their
+  present meeting, so not in a flicker's break. For copying and evicting, its score for that radio
+  then counts as 10,000. What it has learned, and what it lends, stay as they are. Two radios that
+  are both in range of a destination tie, so neither copies to the other, however lossy their links
+  are.
 - **Copying.** It delivers what's addressed to the radios that it hears. Then it copies other
   messages to any linked radio that has a strictly better score for their destination, and keeps its
   own copy.

@@ -79,6 +79,14 @@ fn Film.is_wiped(self, radio: Int, now: Int) -> Bool {
 // Whether any packet could pass between two radios in this minute.
 fn Film.can_talk(self, a: Int, b: Int, now: Int) -> Bool { @world.link(a, b, now) is not none }
 
+// Returns what a score counts as for copying and evicting. Whether the link is up comes from the
+// plans, and not from the radio.
+fn Film.worth(self, radio: RadioId, now: Int, to: RadioId) -> Int {
+  book = @frames[now].radios[Int(radio)].book
+  is_counted = book.meetings.get(to) is some(meeting) and meeting.is_counted
+  if is_counted and @can_talk(Int(radio), Int(to), now) { 10_000 } else { book.score(to) }
+}
+
 fn Film.knows(self, radio: Int, now: Int, id: Int) -> Bool {
   @frames[now].radios[radio].bag.receipts.has(id)
 }
@@ -160,19 +168,20 @@ test "under every fault, the journal has the real scores and holders" (seed: Int
         match entry.happening {
           :copied(hop) => {
             expect hop.at == now
-            expect hop.giver_score == radios[Int(hop.giver)].book.score(destination)
-            expect hop.taker_score == radios[Int(hop.taker)].book.score(destination)
+            expect hop.giver_score == film.worth(hop.giver, now, destination)
+            expect hop.taker_score == film.worth(hop.taker, now, destination)
             holders.add(hop.taker)
           }
           :evicted(eviction) => {
-            book = radios[Int(eviction.radio)].book
             newcomer = film.journal.stories[Int(eviction.newcomer)]
-            expect eviction.score == book.score(destination)
-            expect eviction.newcomer_score == book.score(newcomer.letter.to)
+            expect eviction.score == film.worth(eviction.radio, now, destination)
+            expect eviction.newcomer_score == film.worth(eviction.radio, now, newcomer.letter.to)
             holders.swap_remove(eviction.radio)
           }
           :dropped_on_receipt(radio) | :wiped(radio) => holders.swap_remove(radio)
-          :delivered(_) => {}
+          :delivered(delivery) => {
+            expect delivery.giver_score == radios[Int(delivery.giver)].book.score(destination)
+          }
         }
       }
 
@@ -230,10 +239,11 @@ test "under every fault, a link is tried again until it has nothing left to carr
 
       for message in giver.bag.own + giver.bag.cargo {
         expect message.destination != taker.id
-        score = taker.book.score(message.destination)
-        if score > giver.book.score(message.destination) and not taker.bag.holds(message.id) {
+        score = film.worth(taker.id, now, message.destination)
+        is_better = score > film.worth(giver.id, now, message.destination)
+        if is_better and not taker.bag.holds(message.id) {
           expect taker.bag.cargo.size == film.world.rooms[b]
-          expect taker.bag.cargo.all(held => taker.book.score(held.destination) >= score)
+          expect taker.bag.cargo.all(held => film.worth(taker.id, now, held.destination) >= score)
         }
       }
     }

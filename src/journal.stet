@@ -5,7 +5,8 @@ import ./score_book { RadioId }
 import ./scores { Score }
 import ./season { Letter }
 
-// `path` has the handoffs that brought this copy to `giver`.
+// `path` has the handoffs that brought this copy to `giver`. No score decides a delivery, so
+// `giver_score` is the learned one.
 pub data Delivery { giver: RadioId, giver_score: Score, path: List<Hop> }
 
 pub data Eviction { radio: RadioId, score: Score, newcomer: MessageId, newcomer_score: Score }

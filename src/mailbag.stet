@@ -1,7 +1,8 @@
 // The messages that one radio holds, and the delivery receipts that it knows.
 import bitset { BitSet }
 import ./messages { Message, MessageId }
-import ./score_book { Scores, score_for }
+import ./score_book { RadioId }
+import ./scores { Score }
 
 // The ids of messages that are known to have been delivered.
 pub type Receipts = BitSet
@@ -62,8 +63,12 @@ pub fn Mailbag.write(edit self, take message: Message) {
 }
 
 // Takes another radio's message. If there's no room, the scores decide which message is left out.
-pub fn Mailbag.stow(edit self, take message: Message, known: Scores) -> Stowing {
-  spec wanted = score_for(known, (old message).destination)
+pub fn Mailbag.stow(
+  edit self,
+  take message: Message,
+  score_of: pure fn(RadioId) -> Score,
+) -> Stowing {
+  spec wanted = score_of((old message).destination)
   spec is_new =
     not (old self).holds((old message).id) and not has_receipt(old @receipts, (old message).id)
 
@@ -72,14 +77,13 @@ pub fn Mailbag.stow(edit self, take message: Message, known: Scores) -> Stowing 
   claim (result is :refused)
     == (not is_new
       or ((old @cargo).size == @room
-        and every held in old @cargo { score_for(known, held.destination) >= wanted }))
+        and every held in old @cargo { score_of(held.destination) >= wanted }))
   claim if result is :refused { identical(self, old self) } else { @cargo.last() == old message }
 
   // **Eviction.** What's evicted has the lowest score of all, which is below the newcomer's.
   claim if result is :replaced(evicted) {
-    score_for(known, evicted.destination) < wanted and every held in old @cargo {
-      score_for(known, evicted.destination) <= score_for(known, held.destination)
-    }
+    score_of(evicted.destination) < wanted
+      and every held in old @cargo { score_of(evicted.destination) <= score_of(held.destination) }
   }
 
   // Nothing else is lost.
@@ -92,7 +96,7 @@ pub fn Mailbag.stow(edit self, take message: Message, known: Scores) -> Stowing 
       (old @cargo)[at] == evicted
         and @cargo == (old @cargo)[..at] + (old @cargo)[at + 1..] + [old message]
         and every earlier in (old @cargo)[..at] {
-          score_for(known, earlier.destination) > score_for(known, evicted.destination)
+          score_of(earlier.destination) > score_of(evicted.destination)
         }
     }
   }
@@ -104,10 +108,8 @@ pub fn Mailbag.stow(edit self, take message: Message, known: Scores) -> Stowing 
   }
 
   // Of equals, the one that came first goes, since it has had the most chances to be passed on.
-  weakest = @cargo.find_min_by(held => score_for(known, held.destination)) else return :refused
-  if score_for(known, @cargo[weakest].destination) >= score_for(known, message.destination) {
-    return :refused
-  }
+  weakest = @cargo.find_min_by(held => score_of(held.destination)) else return :refused
+  if score_of(@cargo[weakest].destination) >= score_of(message.destination) { return :refused }
 
   evicted = @cargo.remove(weakest)
   @cargo.push(message)

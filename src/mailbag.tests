@@ -1,48 +1,49 @@
-import ./score_book { RadioId }
-
 const far = RadioId(0)
 const near = RadioId(1)
-const known: Scores = Map.of_pairs([(far, 100), (near, 5000)])
+
+fn score(destination: RadioId) -> Score {
+  if destination == near { 5000 } else { 100 }
+}
 
 fn message(id: Size, destination: RadioId) -> Message { Message { id: MessageId(id), destination } }
 
 test "a full bag evicts the longest carried of its lowest scores, and only for a better one" {
   var bag = Mailbag(3)
-  expect bag.stow(message(0, near), known) == :stowed
-  expect bag.stow(message(1, far), known) == :stowed
-  expect bag.stow(message(2, far), known) == :stowed
-  expect bag.stow(message(3, far), known) == :refused
-  expect bag.stow(message(4, near), known) == :replaced(message(1, far))
+  expect bag.stow(message(0, near), score) == :stowed
+  expect bag.stow(message(1, far), score) == :stowed
+  expect bag.stow(message(2, far), score) == :stowed
+  expect bag.stow(message(3, far), score) == :refused
+  expect bag.stow(message(4, near), score) == :replaced(message(1, far))
   expect bag.cargo == [message(0, near), message(2, far), message(4, near)]
 }
 
 test "a radio's own messages take no room and are never evicted" {
   var bag = Mailbag(1)
   bag.write(message(0, far))
-  expect bag.stow(message(1, far), known) == :stowed
-  expect bag.stow(message(2, near), known) == :replaced(message(1, far))
+  expect bag.stow(message(1, far), score) == :stowed
+  expect bag.stow(message(2, near), score) == :replaced(message(1, far))
   expect bag.held_ids() == Set.of([MessageId(0), MessageId(2)])
 }
 
 test "a bag with no room carries nothing for others" {
   var bag = Mailbag(0)
-  expect bag.stow(message(0, near), known) == :refused
+  expect bag.stow(message(0, near), score) == :refused
 }
 
 test "a message isn't held twice" {
   var bag = Mailbag(3)
   bag.write(message(0, far))
-  expect bag.stow(message(0, far), known) == :refused
-  expect bag.stow(message(1, far), known) == :stowed
-  expect bag.stow(message(1, far), known) == :refused
+  expect bag.stow(message(0, far), score) == :refused
+  expect bag.stow(message(1, far), score) == :stowed
+  expect bag.stow(message(1, far), score) == :refused
 }
 
 test "a receipt drops its message and keeps it out" {
   var bag = Mailbag(3)
   bag.write(message(0, far))
-  expect bag.stow(message(1, far), known) == :stowed
-  expect bag.stow(message(2, far), known) == :stowed
+  expect bag.stow(message(1, far), score) == :stowed
+  expect bag.stow(message(2, far), score) == :stowed
   expect bag.add_receipts(BitSet.of([0, 1, 70])) == [message(0, far), message(1, far)]
   expect bag.held_ids() == Set.of([MessageId(2)])
-  expect bag.stow(message(each(0, 1, 70), near), known) == :refused
+  expect bag.stow(message(each(0, 1, 70), near), score) == :refused
 }

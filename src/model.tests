@@ -40,7 +40,12 @@ fn Model.note_step(edit self, item: Item, what: Str) -> List<Int> {
   item.steps + [@tales[item.id].lines.size - 1]
 }
 
-fn Model.scored(self, radio: Int, to: Int) -> Text { "r{radio} ({@nodes[radio].scores[to]})" }
+// What a score counts as, for copying and evicting.
+fn Node.worth(self, to: Int) -> Int {
+  if @minutes_apart[to] == 0 and @is_counted[to] { 10_000 } else { @scores[to] }
+}
+
+fn Model.scored(self, radio: Int, to: Int) -> Text { "r{radio} ({@nodes[radio].worth(to)})" }
 
 fn Model.learn_receipts(edit self, radio: Int, from: Int) {
   for id in copy @nodes[from].receipts { @nodes[radio].receipts.push_unique(id) }
@@ -68,7 +73,7 @@ fn Model.hear(edit self, radio: Int, peer: Int) {
 
   @learn_receipts(radio, peer)
   for item in @nodes[radio].items.filter(item => item.to == peer) {
-    steps = @note_step(item, "{@scored(radio, peer)} delivered it")
+    steps = @note_step(item, "r{radio} ({@nodes[radio].scores[peer]}) delivered it")
     edit tale = @tales[item.id]
     if tale.arrival is none {
       tale.arrival = Arrival { wait: @now - tale.written_at, route: item.route, steps }
@@ -81,7 +86,7 @@ fn Model.hear(edit self, radio: Int, peer: Int) {
 }
 
 fn Model.offer(edit self, giver: Int, taker: Int, item: Item, room: Int) {
-  scores = copy @nodes[taker].scores
+  scores = List.filled_by(radio_count, to => @nodes[taker].worth(to))
   if @nodes[taker].items.any(held => held.id == item.id) { return }
   cargo = @nodes[taker].items.filter(held => not held.is_own)
   if cargo.size == room {
@@ -145,7 +150,7 @@ fn Model.play_minute(edit self, world: World) {
   before = copy @nodes
   for (giver, taker) in working {
     for item in before[giver].items.sorted_by(item => not item.is_own) {
-      is_better = before[taker].scores[item.to] > before[giver].scores[item.to]
+      is_better = before[taker].worth(item.to) > before[giver].worth(item.to)
       is_known =
         before[taker].receipts.has(item.id) or before[taker].items.any(held => held.id == item.id)
       if is_better and not is_known { @offer(giver, taker, item, world.rooms[taker]) }

@@ -39,6 +39,12 @@ fn Network.radio(self, id: RadioId) -> edit Radio { @radios[Int(id)] }
 // next.
 fn Network.mark_news(edit self, id: RadioId) { @news_until[Int(id)] = @now + 1 }
 
+// A link that comes or goes may put a radio in range or out of it. That's before the minute's
+// exchange, so one exchange is enough.
+fn Network.mark_range(edit self, pair: Pair) {
+  for id in [pair.first, pair.second] { @news_until[Int(id)] = max(@news_until[Int(id)], @now) }
+}
+
 fn Network.has_news(self, pair: Pair, at: Minute) -> Bool {
   @news_until[Int(pair.first)] >= at or @news_until[Int(pair.second)] >= at
 }
@@ -77,12 +83,14 @@ pub fn Network.set_links(edit self, take links: List<Link>) {
   for pair in before.difference(after) {
     @radio(pair.first).link_down(pair.second)
     @radio(pair.second).link_down(pair.first)
+    @mark_range(pair)
   }
 
   for pair in after.difference(before) {
     @radio(pair.first).link_up(pair.second)
     @radio(pair.second).link_up(pair.first)
     @mark_news(pair.first)
+    @mark_range(pair)
   }
 
   // The order of a season's meetings in its file mustn't change what happens.
@@ -125,7 +133,7 @@ pub fn Network.exchange(edit self) {
     :carried(hop, some(loser)) = @hand_over(taker, transfer) else continue
     eviction = Eviction {
       radio: taker,
-      score: @radio(taker).book.score(loser.destination),
+      score: @radio(taker).book.carrier_score(loser.destination),
       newcomer: transfer.message.id,
       newcomer_score: hop.taker_score,
     }
@@ -174,11 +182,14 @@ fn Network.offers(edit self, channel: Channel) -> List<Transfer> {
 
 // Records a delivery or a copy, and leaves any eviction for the caller to record.
 fn Network.hand_over(edit self, taker: RadioId, transfer: Transfer) -> Arrival {
-  Transfer { giver, giver_score, message } = transfer
+  Transfer { giver, message, .. } = transfer
   arrival = @radio(taker).receive(transfer)
   happening: Happening = match arrival {
     :refused => return arrival
-    :delivered => :delivered(Delivery { giver, giver_score, path: message.path })
+    :delivered => {
+      giver_score = @radio(giver).book.score(taker)
+      :delivered(Delivery { giver, giver_score, path: message.path })
+    }
     :carried(hop, _) => :copied(hop)
   }
 

@@ -3,7 +3,8 @@
 //
 // Two linked radios each send a Hello, which is answered with the messages that are addressed to
 // its sender. Once they've both learned from that, each sends a Summary, which is answered with the
-// messages that its sender would carry better.
+// messages that its sender would carry better. A Hello has the learned scores, and a Summary and a
+// Transfer have the carrier scores, which are at the top for a destination that's in range.
 part flicker
 
 import bitset { BitSet }
@@ -14,7 +15,7 @@ import ./score_book { RadioId, ScoreBook, Scores, score_for }
 import ./scores { Score }
 
 pub data Hello { from: RadioId, known: Scores, receipts: Receipts }
-pub data Summary { from: RadioId, known: Scores, held: Set<MessageId> }
+pub data Summary { from: RadioId, carrier_scores: Scores, held: Set<MessageId> }
 pub data Transfer { giver: RadioId, giver_score: Score, message: Message }
 
 // What a Hello changed.
@@ -143,7 +144,7 @@ pub fn Radio.hear_receipts(edit self, receipts: Receipts) -> List<Message> {
 }
 
 fn Radio.transfer(self, message: Message) -> Transfer {
-  Transfer { giver: @id, giver_score: @book.score(message.destination), message }
+  Transfer { giver: @id, giver_score: @book.carrier_score(message.destination), message }
 }
 
 // Whether this is a message that the radio holds, unchanged, under its own name and with its real
@@ -151,7 +152,7 @@ fn Radio.transfer(self, message: Message) -> Transfer {
 spec fn Radio.is_honest(self, sent: Transfer) -> Bool {
   (@bag.own.has(sent.message) or @bag.cargo.has(sent.message))
     and sent.giver == @id
-    and sent.giver_score == @book.score(sent.message.destination)
+    and sent.giver_score == @book.carrier_score(sent.message.destination)
 }
 
 // Returns the answer to a Hello from `peer`.
@@ -170,10 +171,14 @@ pub fn Radio.deliveries(self, peer: RadioId) -> List<Transfer> {
 }
 
 pub fn Radio.summary(self) -> Summary {
-  claim result.from == @id and identical(result.known, @book.known)
+  claim result.from == @id
+  claim every other: RadioId {
+    score_for(result.carrier_scores, other) == @book.carrier_score(other)
+  }
+
   claim every id: MessageId { result.held.has(id) == @bag.holds(id) }
 
-  Summary { from: @id, known: @book.known, held: @bag.held_ids() }
+  Summary { from: @id, carrier_scores: @book.carrier_scores(), held: @bag.held_ids() }
 }
 
 // Returns the answer to a Summary.
@@ -183,21 +188,23 @@ pub fn Radio.offers(self, peer: Summary) -> List<Transfer> {
   // **Better carriers.** Only a strictly better carrier is offered a copy. Nothing is offered once
   // its receipt is known, or to a carrier that has it.
   claim every sent in result {
-    score_for(peer.known, sent.message.destination) > @book.score(sent.message.destination)
+    score_for(peer.carrier_scores, sent.message.destination)
+        > @book.carrier_score(sent.message.destination)
       and not has_receipt(@bag.receipts, sent.message.id)
       and not peer.held.has(sent.message.id)
   }
 
   // A better carrier is offered every message that it lacks.
   claim every message in @bag.own + @bag.cargo {
-    if score_for(peer.known, message.destination) > @book.score(message.destination)
+    if score_for(peer.carrier_scores, message.destination)
+          > @book.carrier_score(message.destination)
         and not peer.held.has(message.id) {
       result.any(sent => sent.message == message)
     }
   }
 
   wanted = @bag.select(message => {
-    score_for(peer.known, message.destination) > @book.score(message.destination)
+    score_for(peer.carrier_scores, message.destination) > @book.carrier_score(message.destination)
       and not peer.held.has(message.id)
   })
 
@@ -226,7 +233,7 @@ pub fn Radio.receive(edit self, transfer: Transfer) -> Arrival {
   claim if result is :carried(hop, _) {
     hop.at == @book.now
       and hop.taker == @id
-      and hop.taker_score == @book.score(destination)
+      and hop.taker_score == @book.carrier_score(destination)
       and hop.giver == transfer.giver
       and hop.giver_score == transfer.giver_score
       and hop.taker_score > hop.giver_score
@@ -238,7 +245,7 @@ pub fn Radio.receive(edit self, transfer: Transfer) -> Arrival {
 
   // A better carrier that has room takes any message that's new to it.
   claim if destination != @id
-      and @book.score(destination) > transfer.giver_score
+      and @book.carrier_score(destination) > transfer.giver_score
       and (old @bag.cargo).size < @bag.room
       and not (old @bag).holds(id)
       and not has_receipt(old @bag.receipts, id) {
@@ -247,8 +254,10 @@ pub fn Radio.receive(edit self, transfer: Transfer) -> Arrival {
 
   // So does a full one, if it carries anything that it has a lower score for.
   claim if destination != @id
-      and @book.score(destination) > transfer.giver_score
-      and (old @bag.cargo).any(held => @book.score(held.destination) < @book.score(destination))
+      and @book.carrier_score(destination) > transfer.giver_score
+      and (old @bag.cargo).any(
+        held => @book.carrier_score(held.destination) < @book.carrier_score(destination)
+      )
       and not (old @bag).holds(id)
       and not has_receipt(old @bag.receipts, id) {
     result is :carried(_, _)
@@ -268,8 +277,8 @@ pub fn Radio.receive(edit self, transfer: Transfer) -> Arrival {
   }
 
   claim if result is :carried(hop, some(evicted)) {
-    @book.score(evicted.destination) < hop.taker_score and every held in old @bag.cargo {
-      @book.score(evicted.destination) <= @book.score(held.destination)
+    @book.carrier_score(evicted.destination) < hop.taker_score and every held in old @bag.cargo {
+      @book.carrier_score(evicted.destination) <= @book.carrier_score(held.destination)
     }
   }
 
@@ -284,7 +293,7 @@ pub fn Radio.receive(edit self, transfer: Transfer) -> Arrival {
     return :delivered
   }
 
-  taker_score = @book.score(message.destination)
+  taker_score = @book.carrier_score(message.destination)
   if taker_score <= transfer.giver_score { return :refused }
 
   hop = Hop {
@@ -295,7 +304,8 @@ pub fn Radio.receive(edit self, transfer: Transfer) -> Arrival {
     taker_score,
   }
 
-  match @bag.stow(Message { ..message, path: message.path + [hop] }, @book.known) {
+  kept = Message { ..message, path: message.path + [hop] }
+  match @bag.stow(kept, other => @book.carrier_score(other)) {
     :stowed => :carried(hop, none)
     :replaced(evicted) => :carried(hop, evicted)
     :refused => :refused
@@ -307,6 +317,7 @@ pub fn Radio.receive(edit self, transfer: Transfer) -> Arrival {
 pub proof fn offers_follow_real_scores(giver: Radio, taker: Radio, message: Message) {
   claim giver.offers(taker.summary()).any(sent => sent.message == message)
     == ((giver.bag.own.has(message) or giver.bag.cargo.has(message))
-      and taker.book.score(message.destination) > giver.book.score(message.destination)
+      and taker.book.carrier_score(message.destination)
+        > giver.book.carrier_score(message.destination)
       and not taker.bag.holds(message.id))
 }

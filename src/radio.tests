@@ -10,11 +10,13 @@ fn greet(edit a: Radio, edit b: Radio) {
   _ = b.hear(a.hello())
 }
 
-// Returns a town that has a letter for the camp, a truck that has met both, and the camp.
+// Returns a town that has a letter for the camp, a truck that has come to it from the camp, and the
+// camp.
 fn acquainted() -> (Radio, Radio, Radio) {
   var town = Radio(town_id, 4), truck = Radio(truck_id, 4), camp = Radio(camp_id, 4)
   town.write(letter, camp_id)
   greet(edit truck, edit camp)
+  truck.link_down(camp_id)
   greet(edit town, edit truck)
   (town, truck, camp)
 }
@@ -41,16 +43,29 @@ test "an equal score isn't enough" {
   var (town, truck, _) = acquainted()
   var rival = Radio(RadioId(3), 4), camp = Radio(camp_id, 4)
   greet(edit rival, edit camp)
+  rival.link_down(camp_id)
   expect truck.receive(only(town.offers(truck.summary()))) is :carried(_, _)
   expect rival.book.score(camp_id) == truck.book.score(camp_id)
   expect truck.offers(rival.summary()).is_empty()
   expect rival.receive(only(truck.deliveries(camp_id))) == :refused
 }
 
+test "two radios that are in range of the destination tie, whatever they've learned" {
+  var (town, _, camp) = acquainted()
+  var mast = Radio(RadioId(3), 4)
+  greet(edit mast, edit camp)
+  greet(edit town, edit camp)
+  expect town.book.score(camp_id) > mast.book.score(camp_id)
+  expect town.offers(mast.summary()).is_empty()
+  expect mast.receive(only(town.deliveries(camp_id))) == :refused
+
+  town.link_down(camp_id)
+  expect mast.receive(only(town.offers(mast.summary()))) is :carried(_, none)
+}
+
 test "a copy is refused if the taker's score has faded since its summary" {
   var (town, truck, _) = acquainted()
   offer = only(town.offers(truck.summary()))
-  truck.link_down(camp_id)
   truck.advance_to(1_000_000)
   expect truck.receive(offer) == :refused
 }

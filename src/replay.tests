@@ -1,3 +1,4 @@
+import ./journal { Entry }
 import ./score_book { RadioId }
 import ./season
 
@@ -61,6 +62,27 @@ test "a link that's up for months is still a way to the camp" {
   ])
 
   expect network.carriers(0) == [truck, pack]
+}
+
+test "a copy is made in the minute that a link comes, whichever radio was declared first" {
+  mast = each("town", "pack")
+  (change, minute) = each(
+    ("1 08:37 meet {mast} camp 5m", 37),
+    ("1 08:00 meet {mast} camp 1h\n1 08:10 off camp 9m", 19),
+    ("1 08:00 meet {mast} camp 1h\n1 08:10 off camp 15m", 25),
+    ("1 08:00 meet {mast} camp 10m\n1 08:18 meet {mast} camp 5m", 18),
+  )
+
+  network = played([
+    "1 06:00 meet truck camp 5m",
+    "1 07:00 meet truck camp 5m",
+    "1 08:11 send truck camp",
+    "1 08:12 meet truck {mast} 40m",
+    change,
+  ])
+
+  expect network.journal.stories[0].entries[0] is Entry { at, happening: :copied(hop) }
+    and (at, hop.taker_score) == (8 * 60 + minute, 10_000)
 }
 
 test "flickering and overlapping contacts are one meeting" {

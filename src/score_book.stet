@@ -51,6 +51,27 @@ pub fn ScoreBook.new(owner: RadioId) -> ScoreBook { ScoreBook { owner } }
 
 pub fn ScoreBook.score(self, destination: RadioId) -> Score { score_for(@known, destination) }
 
+// Whether the link to `peer` is up, and their present meeting has been counted.
+fn ScoreBook.is_in_range(self, peer: RadioId) -> Bool {
+  @meetings.get(peer) is some(meeting) and meeting.is_counted and meeting.dropped_at is none
+}
+
+// Returns the score that decides copying and evicting. Nothing is ever learned from it.
+pub fn ScoreBook.carrier_score(self, destination: RadioId) -> Score {
+  if @is_in_range(destination) { scores.max_score } else { @score(destination) }
+}
+
+pub fn ScoreBook.carrier_scores(self) -> Scores {
+  claim every other: RadioId { score_for(result, other) == @carrier_score(other) }
+
+  var all = @known
+  for peer, _ in @meetings {
+    if @is_in_range(peer) { all[peer] = scores.max_score }
+  }
+
+  all
+}
+
 // Whether the score has lost at least a point for each hour apart, up to `now`.
 spec fn ScoreBook.has_faded(self, before: ScoreBook, other: RadioId, now: Minute) -> Bool {
   hours = hours_apart(before.meetings.get(other), before.now, now)
