@@ -31,6 +31,9 @@ fn Bystander.hours_after_meeting(self, from: Minute, to: Minute) -> Int {
 // `peer` at the first Hello over a live link after a break of more than ten minutes, and at no
 // other. Between those, the link's comings and goings neither raise the score nor let it fade.
 // Outside a meeting, it does fade.
+//
+// **In range.** The score counts as 10,000 for carrying exactly while the link is up and the
+// meeting has been counted, and otherwise as what was learned.
 pub fn counts_each_meeting_once(id: RadioId, room: Size, peer: RadioId, calls: [Call]) -> Bool {
   claim result
 
@@ -83,6 +86,12 @@ pub fn counts_each_meeting_once(id: RadioId, room: Size, peer: RadioId, calls: [
     }
 
     if radio.book.score(peer) != expected { return false }
+
+    is_in_range = seen.is_linked and seen.has_heard
+    if radio.book.is_in_range(peer) != is_in_range { return false }
+    if radio.book.carrier_score(peer) != (if is_in_range { 10_000 } else { expected }) {
+      return false
+    }
   }
 
   true

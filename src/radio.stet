@@ -194,6 +194,9 @@ pub fn Radio.offers(self, peer: Summary) -> List<Transfer> {
       and not peer.held.has(sent.message.id)
   }
 
+  // Nothing is copied that the radio could deliver itself right now.
+  claim every sent in result { not @book.is_in_range(sent.message.destination) }
+
   // A better carrier is offered every message that it lacks.
   claim every message in @bag.own + @bag.cargo {
     if score_for(peer.carrier_scores, message.destination)
@@ -282,6 +285,9 @@ pub fn Radio.receive(edit self, transfer: Transfer) -> Arrival {
     }
   }
 
+  // Nothing is evicted that the radio could deliver right now.
+  claim if result is :carried(_, some(evicted)) { not @book.is_in_range(evicted.destination) }
+
   claim identical(@book, old @book)
   claim if result is :refused { identical(self, old self) }
   claim if has_receipt(old @bag.receipts, id) { result is :refused }
@@ -320,4 +326,13 @@ pub proof fn offers_follow_real_scores(giver: Radio, taker: Radio, message: Mess
       and taker.book.carrier_score(message.destination)
         > giver.book.carrier_score(message.destination)
       and not taker.bag.holds(message.id))
+}
+
+// **The mast.** A radio that's out of range of a message's destination never passes by one that's
+// in range and lacks it, whatever the two have learned.
+pub proof fn offers_to_a_radio_in_range(giver: Radio, taker: Radio, message: Message) {
+  require giver.bag.own.has(message) or giver.bag.cargo.has(message)
+  require taker.book.is_in_range(message.destination) and not taker.bag.holds(message.id)
+  claim giver.book.is_in_range(message.destination)
+    or giver.offers(taker.summary()).any(sent => sent.message == message)
 }

@@ -46,18 +46,22 @@ pub type ScoreBook {
   pub readonly known: Scores = Map(),
   pub readonly meetings: Map<RadioId, Meeting> = Map(),
 }
+  // No learned score reaches the top, so a radio that's in range beats every one that isn't.
+  claim every other: RadioId { score_for(@known, other) < 10_000 }
 
 pub fn ScoreBook.new(owner: RadioId) -> ScoreBook { ScoreBook { owner } }
 
 pub fn ScoreBook.score(self, destination: RadioId) -> Score { score_for(@known, destination) }
 
 // Whether the link to `peer` is up, and their present meeting has been counted.
-fn ScoreBook.is_in_range(self, peer: RadioId) -> Bool {
+pub fn ScoreBook.is_in_range(self, peer: RadioId) -> Bool {
   @meetings.get(peer) is some(meeting) and meeting.is_counted and meeting.dropped_at is none
 }
 
 // Returns the score that decides copying and evicting. Nothing is ever learned from it.
 pub fn ScoreBook.carrier_score(self, destination: RadioId) -> Score {
+  claim (result == 10_000) == @is_in_range(destination)
+
   if @is_in_range(destination) { scores.max_score } else { @score(destination) }
 }
 
