@@ -42,6 +42,11 @@ pub fn Mailbag.holds(self, id: MessageId) -> Bool {
   @own.any(message => message.id == id) or @cargo.any(message => message.id == id)
 }
 
+pub fn Mailbag.has_mail_for(self, destinations: Set<RadioId>) -> Bool {
+  @own.any(message => destinations.has(message.destination))
+    or @cargo.any(message => destinations.has(message.destination))
+}
+
 pub fn Mailbag.held_ids(self) -> Set<MessageId> {
   claim every id: MessageId { result.has(id) == @holds(id) }
 

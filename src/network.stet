@@ -39,12 +39,6 @@ fn Network.radio(self, id: RadioId) -> edit Radio { @radios[Int(id)] }
 // next.
 fn Network.mark_news(edit self, id: RadioId) { @news_until[Int(id)] = @now + 1 }
 
-// A link that comes or goes may put a radio in range or out of it. That's before the minute's
-// exchange, so one exchange is enough.
-fn Network.mark_range(edit self, pair: Pair) {
-  for id in [pair.first, pair.second] { @news_until[Int(id)] = max(@news_until[Int(id)], @now) }
-}
-
 fn Network.has_news(self, pair: Pair, at: Minute) -> Bool {
   @news_until[Int(pair.first)] >= at or @news_until[Int(pair.second)] >= at
 }
@@ -80,22 +74,40 @@ pub fn Network.advance_to(edit self, now: Minute) {
 pub fn Network.set_links(edit self, take links: List<Link>) {
   before = Set.of(@links.map(link => link.pair))
   after = Set.of(links.map(link => link.pair))
+
+  // For each radio, those whose range it has just entered or left.
+  var crossed = Map<RadioId, Set<RadioId>>()
   for pair in before.difference(after) {
-    @radio(pair.first).link_down(pair.second)
-    @radio(pair.second).link_down(pair.first)
-    @mark_range(pair)
+    for (id, peer) in pair.directions() {
+      if @radio(id).book.is_in_range(peer) { crossed.get_or_insert(id, Set()).add(peer) }
+      @radio(id).link_down(peer)
+    }
   }
 
   for pair in after.difference(before) {
-    @radio(pair.first).link_up(pair.second)
-    @radio(pair.second).link_up(pair.first)
+    for (id, peer) in pair.directions() {
+      @radio(id).link_up(peer)
+      if @radio(id).book.is_in_range(peer) { crossed.get_or_insert(id, Set()).add(peer) }
+    }
+
     @mark_news(pair.first)
-    @mark_range(pair)
   }
 
   // The order of a season's meetings in its file mustn't change what happens.
   links.sort_by(link => (link.pair.first, link.pair.second))
   @links = links
+  @mark_crossings(crossed)
+}
+
+// Entering or leaving a destination's range is news only if the radio, or one that it's linked to,
+// has mail for it. A needless exchange would change which later packets are lost.
+fn Network.mark_crossings(edit self, crossed: Map<RadioId, Set<RadioId>>) {
+  for link in copy @links {
+    for (id, peer) in link.pair.directions() {
+      destinations = crossed.get(id) else continue
+      if [id, peer].any(holder => @radio(holder).bag.has_mail_for(destinations)) { @mark_news(id) }
+    }
+  }
 }
 
 pub fn Network.write(edit self, letter: Letter) {
@@ -146,8 +158,7 @@ pub fn Network.exchange(edit self) {
 
 fn Network.each_channel(edit self, visit: fn(edit Network, Channel)) {
   for link in copy @links {
-    Pair { first, second } = link.pair
-    for (asker, giver) in [(first, second), (second, first)] {
+    for (asker, giver) in link.pair.directions() {
       if @has_news(link.pair, @now) { visit(edit self, Channel { asker, giver, loss: link.loss }) }
     }
   }

@@ -85,6 +85,43 @@ test "a copy is made in the minute that a link comes, whichever radio was declar
     and (at, hop.taker_score) == (8 * 60 + minute, 10_000)
 }
 
+test "leaving a range that nobody has mail for doesn't change which packets are lost" (seed: Int) {
+  later = List.filled_by(12, hour => "1 {hour + 8}:00 meet town camp 1m loss 50%").join("\n")
+  lossy = "1 06:00 meet town truck 45m loss 20%"
+  left_early = played([lossy, "1 06:00 meet truck pack 30m", later], seed)
+  stayed = played([lossy, "1 06:00 meet truck pack 45m", later], seed)
+  expect left_early.radios.map(radio => radio.book.known)
+    == stayed.radios.map(radio => radio.book.known)
+}
+
+test "a message that a bad link never delivered is passed on in the minute that the link goes" {
+  network = played([
+    "1 05:00 meet truck camp 5m",
+    "1 05:30 meet truck camp 5m",
+    "1 08:00 meet town camp 1m",
+    "1 08:00 meet town camp 30m loss 99%",
+    "1 08:05 meet town truck 45m",
+    "1 08:10 send town camp",
+  ])
+
+  expect network.journal.stories[0].entries[0] is Entry { at, happening: :copied(hop) }
+    and (at, hop.giver_score) == (8 * 60 + 30, 3000)
+}
+
+test "a full radio evicts a message in the minute that it leaves its destination's range" {
+  network = played([
+    "1 05:00 meet truck pack 5m",
+    "1 05:30 meet truck pack 5m",
+    "1 08:00 meet truck camp 31m",
+    "1 08:20 meet town truck 30m",
+    "1 08:30 send town camp",
+    "1 08:30 send town pack",
+  ])
+
+  expect network.journal.stories[0].entries[1] is Entry { at, happening: :evicted(eviction) }
+    and (at, eviction.score) == (8 * 60 + 31, 3000)
+}
+
 test "flickering and overlapping contacts are one meeting" {
   network = played([
     "1 06:00 meet town truck 1m",
