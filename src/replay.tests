@@ -94,18 +94,25 @@ test "leaving a range that nobody has mail for doesn't change which packets are 
     == stayed.radios.map(radio => radio.book.known)
 }
 
-test "a message that a bad link never delivered is passed on in the minute that the link goes" {
-  network = played([
+test "a message that a lossy link didn't deliver is passed on in the minute that the link goes" {
+  lines = [
     "1 05:00 meet truck camp 5m",
     "1 05:30 meet truck camp 5m",
     "1 08:00 meet town camp 1m",
-    "1 08:00 meet town camp 30m loss 99%",
+    "1 08:00 meet town camp 30m loss 40%",
     "1 08:05 meet town truck 45m",
-    "1 08:10 send town camp",
-  ])
+    "1 08:28 send town camp",
+  ]
 
-  expect network.journal.stories[0].entries[0] is Entry { at, happening: :copied(hop) }
-    and (at, hop.giver_score) == (8 * 60 + 30, 3000)
+  var passed_on = 0
+  for seed in 0..100 {
+    first = played(lines, seed).journal.stories[0].entries[0]
+    if first.happening is :delivered(_) { continue }
+    expect first.happening is :copied(hop) and (hop.at, hop.giver_score) == (8 * 60 + 30, 3000)
+    passed_on += 1
+  }
+
+  expect passed_on > 20
 }
 
 test "a full radio evicts a message in the minute that it leaves its destination's range" {
