@@ -59,7 +59,10 @@ data Frame {
 data Film { world: World, frames: List<Frame>, journal: Journal }
 
 fn filmed(seed: Int) -> Film {
-  world = random_world(seed, [0, 30, 60, 90, 100], :busy)
+  film_of(random_world(seed, [0, 30, 60, 90, 100], :busy), seed)
+}
+
+fn film_of(world: World, seed: Int) -> Film {
   var latest = Frame { radios: List.filled_by(radio_count, index => Radio(RadioId(index), 0)) }
   var frames = List<Frame>()
   played = replay.play_watched(season.parse(world.text()), seed, network => {
@@ -262,4 +265,29 @@ test "under every fault, a contact that loses everything changes nothing but the
   expected = replay.play(season.parse("{without.text()}radio spare\n{ending}"), seed)
   expect report.messages_text(given, played) == report.messages_text(given, expected)
   expect report.scores_text(given, played) == report.scores_text(given, expected)
+}
+
+// A link that comes or goes changes what's due on the links beside it, whatever their loss.
+test "under every fault, a copy that's due over a sound link is made in that minute" (seed: Int) {
+  set_time_limit(120s)
+  film = film_of(worlds.flickering_world(seed, [0, 0, 0, 30, 60, 100]), seed)
+  for now in 1..film.frames.size {
+    for (a, b) in directions().filter(((a, b)) => film.world.link(a, b, now) == 0) {
+      before = film.frames[now - 1].radios[a].bag
+      giver = film.frames[now].radios[a]
+      taker = film.frames[now].radios[b]
+      for message in giver.bag.own + giver.bag.cargo {
+        // One that has just come waits a minute, and so does one that the taker has just lost.
+        if not before.holds(message.id) or film.is_wiped(a, now) { continue }
+        if film.frames[now - 1].radios[b].bag.holds(message.id) { continue }
+        if taker.bag.holds(message.id) or film.knows(b, now, Int(message.id)) { continue }
+
+        score = film.worth(taker.id, now, message.destination)
+        if score > film.worth(giver.id, now, message.destination) {
+          expect taker.bag.cargo.size == film.world.rooms[b]
+          expect taker.bag.cargo.all(held => film.worth(taker.id, now, held.destination) >= score)
+        }
+      }
+    }
+  }
 }

@@ -234,6 +234,11 @@ fn expect_the_models_report(world: World, seed: Int) {
 
 const all_or_nothing: List<Int> = [0, 0, 0, 0, 0, 100]
 
+test "the whole report of a few hours of flickers is the model's" (seed: Int) {
+  set_time_limit(120s)
+  expect_the_models_report(worlds.flickering_world(seed, all_or_nothing), seed)
+}
+
 test "the whole report of a busy day is the model's" (seed: Int) {
   set_time_limit(120s)
   expect_the_models_report(random_world(seed, all_or_nothing, :busy), seed)

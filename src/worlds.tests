@@ -34,6 +34,26 @@ pub fn random_world(seed: Int, losses: [Int], pace: Pace) -> World {
   World { rooms: List.filled_by(radio_count, _ => rng.below(4)), plans }
 }
 
+// Returns about three hours of long links that short outages keep breaking, so that radios often
+// enter and leave a range while they have other links.
+pub fn flickering_world(seed: Int, losses: [Int]) -> World {
+  var rng = random.new(seed), plans = List<Plan>()
+  for _ in 0..80 {
+    (kind, longest): (Kind, Int) = match rng.below(20) {
+      0 => (:wipe, 1)
+      1..=3 => (:meet(losses[rng.below(losses.size)]), 90)
+      4..=9 => (:off, 12)
+      else => (:send, 1)
+    }
+
+    a = rng.below(radio_count)
+    b = (a + rng.between(1, radio_count - 1)) % radio_count
+    plans.push(Plan { at: rng.below(120), kind, a, b, length: rng.between(1, longest) })
+  }
+
+  World { rooms: List.filled_by(radio_count, _ => rng.below(4)), plans }
+}
+
 pub fn World.text(self) -> Text {
   var text = ""
   for radio, room in @rooms { text.add("radio r{radio} room {room}\n") }
