@@ -20,9 +20,8 @@ None.
 ## Other rules
 - A break is timed from the latest drop, so a link that flickers all night is one meeting, and its
   score doesn't fade in all that time.
-- A radio is in range of another while their link is up and it has counted their present meeting.
-  That starts and stops in the minute that the link comes or goes, and any copy that becomes due is
-  made in that minute. After a flicker it needs no new greeting.
+- Being in range starts and stops in the minute that the link comes or goes, and any copy that
+  becomes due is made in that minute. After a flicker it needs no new greeting.
 - Links work both ways, and carry any number of messages in a minute. A copy goes one hop from
   carrier to carrier in a minute, and a lost packet is tried again in the next.
 - A minute's copies are all sent before any arrives, so its evictions are listed after them.
@@ -30,8 +29,9 @@ None.
   packets. A message is sent only in answer to one of the first two, so it needs two to get through.
 - A meeting counts once a radio hears the other's greeting while their link is up. So on a lossy
   link, one radio may be in range of the other before the other is in range of it.
-- A `meet` with `loss 100%` is no link, and has no effect on any radio. It's still checked for
-  mistakes, and the season lasts until it ends.
+- A `meet` with `loss 100%` is still checked for mistakes. At 99% it's a link like any other.
+- All lossy links draw on one seed, so mail that moves differently can change which later packets
+  are lost, greetings included.
 - Contacts between the same two radios that overlap are one link, with the lowest of their losses.
 - Of messages with equally low scores, the one that has been carried longest is evicted. A newcomer
   that only ties is refused, and refusals aren't reported.
@@ -43,9 +43,7 @@ None.
 - The median wait is of the delivered messages, and of an even number it's the shorter middle one.
 - A wiped destination may take a message again. The report lists that, and counts only the first.
 - Radios that are linked at once greet each other in the order that they were declared.
-- An event begins by day 3660, and a `meet` or an `off` is over by the midnight that ends that day.
-  A line that has another mistake too gets that mistake's error.
-- `sample` makes from 0 to 3,650 days.
+- A line that runs past day 3660 and has another mistake too gets the other mistake's error.
 - A name is one word. Outside a comment, a control character other than a tab is refused, and so is
   a mark that changes the direction of text.
 - A line ends in LF or CR LF. Any other line end, such as a lone CR, is refused even in a comment.

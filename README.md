@@ -74,10 +74,12 @@ The rules are in src/radio.stet, which sees only its own state and the packets t
 src/network.stet carries the packets.
 
 ## What's proved
-These hold for one radio, whatever packets reach it, until it's wiped.
+These hold for one radio, whatever packets reach it, until it's wiped. Where they speak of
+copying or evicting, a score is 10,000 in range and the learned one otherwise.
 
 - What it tells other radios is true: its name, its scores, its receipts and which messages it holds.
   What it offers or delivers is a message that it holds, unchanged, under its own name and score.
+  The scores that it lends are the learned ones.
 - It sends a message only to its destination or to a carrier that reports a strictly better score,
   and offers such a carrier every message that it doesn't report having. It carries a copy only if
   its own score beats the giver's, and adds the time, both names and both scores to the copy's path.
@@ -93,17 +95,20 @@ These hold for one radio, whatever packets reach it, until it's wiped.
   traffic from other radios in between. Through shorter breaks the score doesn't fade, and rises only
   if a third radio lends a better one. It never counts two meetings with one radio within ten
   minutes.
+- It's in range of a radio exactly while their link is up and it has counted their present meeting.
+  It then neither offers a carrier nor evicts a message for that radio. No learned score reaches
+  10,000, and none changes when a link comes or goes.
 - Raising, borrowing and fading stay within 0 to 10,000. It raises and borrows by exactly the amounts
-  above, and a borrowed score is below its lender's. Time alone never raises a score, and once a
-  meeting is over, each hour takes at least a point until none is left.
+  above, from learned scores alone, and a borrowed score is below its lender's. Time alone never
+  raises a score, and once a meeting is over, each hour takes at least a point until none is left.
 
 Two things are proved outside a radio. The network's test for a lost packet never loses one at 0%
 and always does at 100%, and a loss marks the link for the next minute. The median of a list of
 waits is its middle one.
 
 The proofs stop there. That the network tells each radio of its links at the right time, carries
-packets unchanged, acts on that mark and records what happened is only tested. So are collecting the
-waits and printing the report, including its paths.
+packets unchanged, acts on that mark and records what happened is only tested. So are making a copy in
+the minute that it becomes due, collecting the waits and printing the report, including its paths.
 
 ## What's only tested
 - **The exact rate of fading, and the whole report.** On random seasons of up to four days, with outages, wipes
@@ -112,12 +117,14 @@ waits and printing the report, including its paths.
 - **The rules under partial loss,** where there's no single right report. On random seasons, tests
   look at every radio in every minute. A copy moves only over a live link from a radio that has it, a
   known receipt blocks it, a flicker counts once, a radio stays within its room and keeps its own
-  messages, a link is tried until it has nothing left to carry, and the recorded paths, scores and
-  holders are the real ones.
+  messages, a link is tried until it has nothing left to carry, a copy that's due over a link with no
+  loss is made in that minute, and the recorded paths, scores and holders are the real ones. Taking
+  out the contacts that lose everything changes nothing but when the season ends.
 - **The rate of loss.** Over 2,000 meetings at each of eight rates, each kind of packet has to get
   through as often as it should, to within four standard deviations. Eleven seeds each have to give
   their own report, and repeat it.
-- **Reading a season, and `sample`,** mostly by examples.
+- **Reading a season, its last day, and `sample`,** mostly by examples. A script plays three made-up
+  seasons of 3,650 days.
 - **A large season.** A script plays 120 days of 51 radios and 6,000 messages, which takes a few
   seconds. It checks the printed paths, waits, holders and totals against the printed steps. Another
   gives the report of 400,000 messages a time limit.
