@@ -28,6 +28,8 @@ fn Meeting.is_over(self, now: Minute) -> Bool {
   @dropped_at is some(dropped) and now - dropped > flicker_minutes
 }
 
+fn Meeting.is_in_range(self) -> Bool { @is_counted and @dropped_at is none }
+
 // Returns how many times the clock strikes the hour after `from` and up to `to`, leaving out those
 // that fall during the meeting.
 fn hours_apart(meeting: Meeting?, from: Minute, to: Minute) -> Size {
@@ -55,7 +57,7 @@ pub fn ScoreBook.score(self, destination: RadioId) -> Score { score_for(@known, 
 
 // Whether the link to `peer` is up, and their present meeting has been counted.
 pub fn ScoreBook.is_in_range(self, peer: RadioId) -> Bool {
-  @meetings.get(peer) is some(meeting) and meeting.is_counted and meeting.dropped_at is none
+  @meetings.get(peer) is some(meeting) and meeting.is_in_range()
 }
 
 // Returns the score that decides copying and evicting. Nothing is ever learned from it.
@@ -69,8 +71,8 @@ pub fn ScoreBook.carrier_scores(self) -> Scores {
   claim every other: RadioId { score_for(result, other) == @carrier_score(other) }
 
   var all = @known
-  for peer, _ in @meetings {
-    if @is_in_range(peer) { all[peer] = scores.max_score }
+  for peer, meeting in @meetings {
+    if meeting.is_in_range() { all[peer] = scores.max_score }
   }
 
   all
