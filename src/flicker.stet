@@ -31,9 +31,6 @@ fn Bystander.hours_after_meeting(self, from: Minute, to: Minute) -> Int {
 // `peer` at the first Hello over a live link after a break of more than ten minutes, and at no
 // other. Between those, the link's comings and goings neither raise the score nor let it fade.
 // Outside a meeting, it does fade.
-//
-// **In range.** The score counts as 10,000 for carrying exactly while the link is up and the
-// meeting has been counted, and otherwise as what was learned.
 pub fn counts_each_meeting_once(id: RadioId, room: Size, peer: RadioId, calls: [Call]) -> Bool {
   claim result
 
@@ -48,6 +45,7 @@ pub fn counts_each_meeting_once(id: RadioId, room: Size, peer: RadioId, calls: [
         hours = seen.hours_after_meeting(radio.book.now, now)
         if not seen.is_linked { seen.minutes_apart += now - radio.book.now }
         radio.advance_to(now)
+        prove seen.agrees_with(radio.book, peer)
 
         // Once the meeting is over, each hour lowers the score until it's gone.
         if radio.book.score(peer) > max(before - hours, 0) { return false }
@@ -63,10 +61,13 @@ pub fn counts_each_meeting_once(id: RadioId, room: Size, peer: RadioId, calls: [
           has_heard = seen.has_heard and seen.minutes_apart <= 10
           seen = Bystander { has_linked: true, is_linked: true, has_heard }
         }
+
+        prove seen.agrees_with(radio.book, peer)
       }
       :link_down(other) => {
         radio.link_down(other)
         if other == peer { seen.is_linked = false }
+        prove seen.agrees_with(radio.book, peer)
       }
       :hear(hello) => {
         heard = radio.hear(hello)
@@ -79,6 +80,8 @@ pub fn counts_each_meeting_once(id: RadioId, room: Size, peer: RadioId, calls: [
           // A third radio may lend a better score.
           expected = max(before, radio.book.score(peer))
         }
+
+        prove seen.agrees_with(radio.book, peer)
       }
       :hear_receipts(receipts) => _ = radio.hear_receipts(receipts)
       :write(message, destination) => radio.write(message, destination)
@@ -86,15 +89,17 @@ pub fn counts_each_meeting_once(id: RadioId, room: Size, peer: RadioId, calls: [
     }
 
     if radio.book.score(peer) != expected { return false }
-
-    is_in_range = seen.is_linked and seen.has_heard
-    if radio.book.is_in_range(peer) != is_in_range { return false }
-    if radio.book.carrier_score(peer) != (if is_in_range { 10_000 } else { expected }) {
-      return false
-    }
   }
 
   true
+}
+
+// **In range.** The bystander agrees with the radio after every call above. So the score counts as
+// 10,000 exactly while the link is up and the meeting has been counted, and otherwise as learned.
+pub proof fn is_in_range_while_linked_and_heard(seen: Bystander, book: ScoreBook, peer: RadioId) {
+  require seen.agrees_with(book, peer)
+  claim book.is_in_range(peer) == (seen.is_linked and seen.has_heard)
+  claim book.carrier_score(peer) == if book.is_in_range(peer) { 10_000 } else { book.score(peer) }
 }
 
 // **No pumping.** However its links come and go, and whenever Hellos arrive, a radio never counts
