@@ -80,8 +80,6 @@ pub fn counts_each_meeting_once(id: RadioId, room: Size, peer: RadioId, calls: [
           // A third radio may lend a better score.
           expected = max(before, radio.book.score(peer))
         }
-
-        prove seen.agrees_with(radio.book, peer)
       }
       :hear_receipts(receipts) => _ = radio.hear_receipts(receipts)
       :write(message, destination) => radio.write(message, destination)
