@@ -4,18 +4,26 @@
 None.
 
 ## Rules that must always hold
-1. My message is copied only to its destination, or to a carrier whose score for that destination is
-   strictly better than the giver's. For copying and evicting, a radio's score for one that it's in
-   range of counts as 10,000.
+1. However urgent, my message is copied only to its destination, or to a carrier whose score for that
+   destination is strictly better than the giver's. For copying and evicting, a radio's score for one
+   that it's in range of counts as 10,000.
 2. A flickering connection counts as one meeting. A flicker is a break of ten minutes or less.
 3. Every score is a whole number from 0 to 10,000.
 4. A radio that knows that a message was delivered never holds, offers or takes it again.
-5. A radio never carries more than it has room for, and evicts a message only for one that it has a
-   better score for.
-6. My own radio keeps my message until it learns of the delivery, unless the radio is wiped.
+5. A radio never carries more than it has room for, and evicts a message only for one that ranks
+   strictly higher. Every urgent message ranks above every ordinary one, and within a kind the score
+   decides.
+6. My own radio keeps my message until it learns of the delivery or the deadline comes, unless the
+   radio is wiped.
 7. The path that's printed is the one that the message took, with the scores that decided each step.
 8. Being in range never changes a learned score, the radio's own or anyone else's.
 9. Whatever `sample` makes can be played.
+10. No message is held, copied or delivered at or after its deadline, and none is dropped for its
+    deadline before then.
+11. A radio never evicts an urgent message for an ordinary one, nor refuses it room while carrying an
+    ordinary one.
+12. A season with no `urgent` line, played without `--expire`, gives the report that it gave before
+    there were deadlines, for every seed.
 
 ## Other rules
 - A break is timed from the latest drop, so a link that flickers all night is one meeting, and its
@@ -33,9 +41,17 @@ None.
 - All lossy links draw on one seed, so mail that moves differently can change which later packets
   are lost, greetings included.
 - Contacts between the same two radios that overlap are one link, with the lowest of their losses.
-- Of messages with equally low scores, the one that has been carried longest is evicted. A newcomer
+- Of messages that rank equally low, the one that has been carried longest is evicted. A newcomer
   that only ties is refused, and refusals aren't reported.
-- Messages and receipts don't expire within a season, which ends when its last event does.
+- Urgency doesn't change the order in which a minute's copies arrive, so an ordinary copy may be
+  taken and evicted in one minute.
+- Receipts never expire, and nor does a message that has no deadline.
+- A season ends when its last event does. A deadline in that very minute takes effect, and a later
+  one never comes, even if it's past day 3660.
+- A deadline's drops come after that minute's wipes and before its traffic, in the order that the
+  radios were declared. A copy that the freed room makes due is made in that minute.
+- An undelivered message has missed its deadline once that has come, even if a wipe took its last
+  copy earlier.
 - Messages are numbered in the order that they're sent, and within a minute in the file's order.
 - A message can be written on a radio that's off. It waits there, and the radio's scores still fade.
 - A wipe comes first in its minute. To a linked radio it's a flicker, but the wiped one counts a new
