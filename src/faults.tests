@@ -40,6 +40,9 @@ test "under every fault, a copy moves only over a live link from a radio that ha
           expect held.swap_remove(eviction.radio) is some(path) and not path.is_empty()
         }
         :dropped_on_receipt(radio) => expect is_delivered and held.swap_remove(radio) is not none
+        :dropped_at_deadline(radio) => {
+          expect story.letter.deadline == minute and held.swap_remove(radio) is not none
+        }
         :wiped(radio) => expect held.swap_remove(radio) is not none
       }
     }
@@ -181,7 +184,9 @@ test "under every fault, the journal has the real scores and holders" (seed: Int
             expect eviction.newcomer_score == film.worth(eviction.radio, now, newcomer.letter.to)
             holders.swap_remove(eviction.radio)
           }
-          :dropped_on_receipt(radio) | :wiped(radio) => holders.swap_remove(radio)
+          :dropped_on_receipt(radio) | :dropped_at_deadline(radio) | :wiped(radio) => {
+            holders.swap_remove(radio)
+          }
           :delivered(delivery) => {
             expect delivery.giver_score == radios[Int(delivery.giver)].book.score(destination)
           }

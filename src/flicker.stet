@@ -9,7 +9,8 @@ pub type Call =
   | link_down(RadioId)
   | hear(Hello)
   | hear_receipts(Receipts)
-  | write(MessageId, RadioId)
+  | write(Message)
+  | drop_expired
   | receive(Transfer)
 
 // What a bystander with a stopwatch knows of the link to one peer.
@@ -82,7 +83,8 @@ pub fn counts_each_meeting_once(id: RadioId, room: Size, peer: RadioId, calls: [
         }
       }
       :hear_receipts(receipts) => _ = radio.hear_receipts(receipts)
-      :write(message, destination) => radio.write(message, destination)
+      :write(message) => radio.write(message)
+      :drop_expired => _ = radio.drop_expired()
       :receive(transfer) => _ = radio.receive(transfer)
     }
 
@@ -122,7 +124,8 @@ pub fn meetings_are_spaced(id: RadioId, room: Size, peer: RadioId, calls: [Call]
         }
       }
       :hear_receipts(receipts) => _ = radio.hear_receipts(receipts)
-      :write(message, destination) => radio.write(message, destination)
+      :write(message) => radio.write(message)
+      :drop_expired => _ = radio.drop_expired()
       :receive(transfer) => _ = radio.receive(transfer)
     }
   }

@@ -16,6 +16,7 @@ pub type Happening =
   | delivered(Delivery)
   | evicted(Eviction)
   | dropped_on_receipt(RadioId)
+  | dropped_at_deadline(RadioId)
   | wiped(RadioId)
 
 pub data Entry { at: Minute, happening: Happening }

@@ -1,6 +1,7 @@
 // The messages that one radio holds, and the delivery receipts that it knows.
 import bitset { BitSet }
-import ./messages { Message, MessageId }
+import ./messages { Message, MessageId, has_come }
+import ./minutes { Minute }
 import ./score_book { RadioId }
 import ./scores { Score }
 
@@ -27,14 +28,19 @@ pub type Mailbag {
     }
   }
 
-  // **Own messages.** Only a receipt removes a message from the radio that it was written on.
+  // **Own messages.** Only a receipt or a deadline removes a message from the radio that it was
+  // written on. Radio has the clock, and so says when.
   claim every method {
-    every message in old @own { @own.has(message) or has_receipt(@receipts, message.id) }
+    every message in old @own {
+      @own.has(message) or has_receipt(@receipts, message.id) or message.deadline is not none
+    }
   }
 
 pub type Stowing = stowed | replaced(evicted: Message) | refused
 
 pub fn Mailbag.new(room: Size) -> Mailbag { Mailbag { room } }
+
+pub fn Mailbag.is_full(self) -> Bool { @cargo.size == @room }
 
 pub fn Mailbag.holds(self, id: MessageId) -> Bool {
   claim result == any message in @own + @cargo { message.id == id }
@@ -133,5 +139,13 @@ pub fn Mailbag.add_receipts(edit self, receipts: Receipts) -> List<Message> {
   @own.retain(message => not has_receipt(receipts, message.id))
   @cargo.retain(message => not has_receipt(receipts, message.id))
   @receipts.add_all(receipts)
+  dropped
+}
+
+// Drops the messages whose deadlines have come, and returns them.
+pub fn Mailbag.drop_expired(edit self, now: Minute) -> List<Message> {
+  dropped = @select(message => has_come(message.deadline, now))
+  @own.retain(message => not has_come(message.deadline, now))
+  @cargo.retain(message => not has_come(message.deadline, now))
   dropped
 }

@@ -15,7 +15,11 @@ type Command =
 data Play {
   scores: Bool,   // also print every radio's scores at the end of the season
   seed: Int = 1,  // decides which packets a lossy link loses
+  // give each message from `send` a deadline, this long after it's written
+  expire: season.Lifetime?,
 }
+
+Play is cli.Cli { expire as "--expire LENGTH" }
 
 data Sample {
   days: sample.Days = 30,  // how long the season lasts
@@ -28,7 +32,7 @@ type NotUtf8 {}
 
 fn play(file: cli.FileOrDash, options: Play) -> Text {
   bytes = io.reader_or_stdin(file.path()).read_all()
-  given = season.parse(bytes.utf8() else fail NotUtf8 {})
+  given = season.parse(bytes.utf8() else fail NotUtf8 {}, options.expire)
   network = replay.play(given, options.seed)
   var text = report.messages_text(given, network)
   if options.scores { text.add("\n" + report.scores_text(given, network)) }

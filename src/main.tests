@@ -395,3 +395,26 @@ test "each seed makes up its own season, of the length that's asked for" with sc
     expect run_command("sample").stdout == sample.season_text(30, 1)
   })
 }
+
+test "--expire gives a message a deadline, which is from 1m to 3660d after it's written"
+    with scenarios {
+  input = "radio town\nradio camp\n1 09:00 send town camp Hello\n1 09:01 meet town camp 1m\n"
+  story = """
+    Message 1, town to camp, due before day 1 09:01: Hello
+      Missed its deadline
+        day 1 09:00  written on town
+        day 1 09:01  town dropped it at its deadline
+    """
+
+  with_tool(() => {
+    expect run_command("play - --expire 1m", input: input).stdout.cut_text("\n\n").0 == story
+    expect run_command("play - --expire 3660d", input: input).stdout
+      .starts_with("Message 1, town to camp, due before day 3661 09:00: Hello\n  Delivered in 1m ")
+
+    stderr = "meets: --expire must be a length from 1m to 3660d (see --help)\n"
+    for length in ["3661d", "0m", "90s", "6"] {
+      expect run_command("play - --expire {length}", input: input)
+        == CommandResult { exit_code: 2, stderr }
+    }
+  })
+}

@@ -11,4 +11,12 @@ pub data Hop { at: Minute, giver: RadioId, giver_score: Score, taker: RadioId, t
   where taker_score > giver_score
 
 // One copy of a message. Each copy remembers the way that it came.
-pub data Message { id: MessageId, destination: RadioId, path: List<Hop> = [] }
+pub data Message {
+  id: MessageId,
+  destination: RadioId,
+  deadline: Minute? = none,
+  path: List<Hop> = [],
+}
+
+// The minute of the deadline is itself too late.
+pub fn has_come(deadline: Minute?, now: Minute) -> Bool { deadline is some(at) and at <= now }

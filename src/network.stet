@@ -18,6 +18,7 @@ pub type Network {
   pub readonly radios: List<Radio>,
   pub readonly journal: Journal = Journal {},
   links: List<Link> = [],
+  deadlines: Heap<Minute> = Heap(),  // These are still to come.
   rng: random.Rng,
 
   // An exchange between two radios that have no news would change nothing, so it's skipped. This
@@ -112,8 +113,37 @@ fn Network.mark_crossings(edit self, crossed: Map<RadioId, Set<RadioId>>) {
 
 pub fn Network.write(edit self, letter: Letter) {
   id = @journal.begin_story(@now, letter)
-  @radio(letter.from).write(id, letter.to)
+  @radio(letter.from).write(Message { id, destination: letter.to, deadline: letter.deadline })
+  if letter.deadline is some(deadline) { @deadlines.push(deadline, is_sooner) }
   @mark_news(letter.from)
+}
+
+fn is_sooner(a: Minute, b: Minute) -> Bool { a < b }
+
+pub fn Network.next_deadline(self) -> Minute? { @deadlines.peek() }
+
+// Has every radio drop the messages whose deadline is this minute.
+pub fn Network.drop_expired(edit self) {
+  if @next_deadline() != @now { return }
+  while @next_deadline() == @now { @deadlines.pop(is_sooner) }
+
+  var freed = Set<RadioId>()
+  for edit radio in @radios {
+    was_full = radio.bag.is_full()
+    for message in radio.drop_expired() {
+      @journal.record(@now, message.id, :dropped_at_deadline(radio.id))
+    }
+
+    if was_full and not radio.bag.is_full() { freed.add(radio.id) }
+  }
+
+  // As in `mark_crossings`, freed room is news only if there's mail that's waiting for it.
+  for link in copy @links {
+    for (id, peer) in link.pair.directions() {
+      if not freed.has(id) { continue }
+      if not @radio(peer).offers(@radio(id).summary()).is_empty() { @mark_news(id) }
+    }
+  }
 }
 
 // Replaces a radio with a new one that knows nothing. Its links drop, as it has to find them again.

@@ -9,7 +9,7 @@ part flicker
 
 import bitset { BitSet }
 import ./mailbag { Mailbag, Receipts, has_receipt }
-import ./messages { Hop, Message, MessageId }
+import ./messages { Hop, Message, MessageId, has_come }
 import ./minutes { Minute }
 import ./score_book { RadioId, ScoreBook, Scores, score_for }
 import ./scores { Score }
@@ -28,7 +28,8 @@ pub type Radio { pub readonly id: RadioId, pub readonly book: ScoreBook, pub rea
   claim @book.owner == @id
   claim every method { @id == old @id and @bag.room == old @bag.room }
 
-  // Nothing that a radio hears can make it forget a receipt, or give up on its own message.
+  // Nothing that a radio hears can make it forget a receipt, or give up on its own message
+  // before the deadline.
   claim every method {
     every id: MessageId {
       if has_receipt(old @bag.receipts, id) { has_receipt(@bag.receipts, id) }
@@ -37,7 +38,9 @@ pub type Radio { pub readonly id: RadioId, pub readonly book: ScoreBook, pub rea
 
   claim every method {
     every message in old @bag.own {
-      @bag.own.has(message) or has_receipt(@bag.receipts, message.id)
+      @bag.own.has(message)
+        or has_receipt(@bag.receipts, message.id)
+        or has_come(message.deadline, @book.now)
     }
   }
 
@@ -68,13 +71,18 @@ pub fn Radio.link_down(edit self, peer: RadioId) {
   @book.link_down(peer)
 }
 
-pub fn Radio.write(edit self, id: MessageId, destination: RadioId) {
-  claim @bag.own == old @bag.own + [Message { id, destination, path: [] }]
+pub fn Radio.write(edit self, take message: Message) {
+  require message.path.is_empty() and not has_come(message.deadline, @book.now)
+  claim @bag.own == old @bag.own + [old message]
   claim identical(@bag.cargo, old @bag.cargo) and identical(@book, old @book)
   claim identical(@bag.receipts, old @bag.receipts)
 
-  @bag.write(Message { id, destination })
+  @bag.write(message)
 }
+
+// Drops the messages whose deadlines have come, and returns them. This is apart from `advance_to`,
+// since a wipe comes between the two.
+pub fn Radio.drop_expired(edit self) -> List<Message> { @bag.drop_expired(@book.now) }
 
 pub fn Radio.hello(self) -> Hello {
   claim result.from == @id and identical(result.known, @book.known)
@@ -218,9 +226,11 @@ pub fn Radio.offers(self, peer: Summary) -> List<Transfer> {
 pub fn Radio.receive(edit self, transfer: Transfer) -> Arrival {
   spec id = transfer.message.id
   spec destination = transfer.message.destination
+  spec is_late = has_come(transfer.message.deadline, (old @book).now)
 
-  // A message is delivered only to its destination, and only once.
-  claim (result is :delivered) == (destination == @id and not has_receipt(old @bag.receipts, id))
+  // A message is delivered only to its destination, only once and only before its deadline.
+  claim (result is :delivered)
+    == (destination == @id and not has_receipt(old @bag.receipts, id) and not is_late)
   claim every other: MessageId {
     has_receipt(@bag.receipts, other)
       == (has_receipt(old @bag.receipts, other) or (other == id and result is :delivered))
@@ -246,12 +256,13 @@ pub fn Radio.receive(edit self, transfer: Transfer) -> Arrival {
       and kept.path == transfer.message.path + [hop]
   }
 
-  // A better carrier that has room takes any message that's new to it.
+  // A better carrier that has room takes any message that's new to it and in time.
   claim if destination != @id
       and @book.carrier_score(destination) > transfer.giver_score
       and (old @bag.cargo).size < @bag.room
       and not (old @bag).holds(id)
-      and not has_receipt(old @bag.receipts, id) {
+      and not has_receipt(old @bag.receipts, id)
+      and not is_late {
     result is :carried(_, none)
   }
 
@@ -262,7 +273,8 @@ pub fn Radio.receive(edit self, transfer: Transfer) -> Arrival {
         held => @book.carrier_score(held.destination) < @book.carrier_score(destination)
       )
       and not (old @bag).holds(id)
-      and not has_receipt(old @bag.receipts, id) {
+      and not has_receipt(old @bag.receipts, id)
+      and not is_late {
     result is :carried(_, _)
   }
 
@@ -290,10 +302,11 @@ pub fn Radio.receive(edit self, transfer: Transfer) -> Arrival {
 
   claim identical(@book, old @book)
   claim if result is :refused { identical(self, old self) }
-  claim if has_receipt(old @bag.receipts, id) { result is :refused }
+  claim if has_receipt(old @bag.receipts, id) or is_late { result is :refused }
 
   message = transfer.message
   if has_receipt(@bag.receipts, message.id) { return :refused }
+  if has_come(message.deadline, @book.now) { return :refused }
   if message.destination == @id {
     _ = @bag.add_receipts(BitSet.of([Int(message.id)]))
     return :delivered

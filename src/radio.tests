@@ -12,9 +12,9 @@ fn greet(edit a: Radio, edit b: Radio) {
 
 // Returns a town that has a letter for the camp, a truck that has come to it from the camp, and the
 // camp.
-fn acquainted() -> (Radio, Radio, Radio) {
+fn acquainted(deadline: Minute? = none) -> (Radio, Radio, Radio) {
   var town = Radio(town_id, 4), truck = Radio(truck_id, 4), camp = Radio(camp_id, 4)
-  town.write(letter, camp_id)
+  town.write(Message { id: letter, destination: camp_id, deadline })
   greet(edit truck, edit camp)
   truck.link_down(camp_id)
   greet(edit town, edit truck)
@@ -100,4 +100,19 @@ test "a hello that comes before its link is up isn't a second meeting" {
   town.link_up(truck_id)
   _ = town.hear(hello)
   expect town.book.score(truck_id) == 3000
+}
+
+test "a letter is kept until the minute of its deadline, and nobody takes it from then on" {
+  var (town, truck, camp) = acquainted(deadline: 30)
+  offer = only(town.offers(truck.summary()))
+  town.advance_to(29)
+  expect town.drop_expired().is_empty() and town.bag.holds(letter)
+
+  town.advance_to(30)
+  expect town.drop_expired() == [offer.message] and not town.bag.holds(letter)
+
+  truck.advance_to(30)
+  camp.advance_to(30)
+  expect truck.receive(offer) == :refused and camp.receive(offer) == :refused
+  expect not has_receipt(town.bag.receipts, letter) and not has_receipt(camp.bag.receipts, letter)
 }

@@ -41,7 +41,10 @@ pub fn play_watched(season: Season, seed: Int, watch: fn(Network)) -> Network {
   loop {
     next_event = season.events.get(played)?.at
     upcoming = [next_event, conditions.next_change(), network.next_exchange()]
-    now = upcoming.filter_map(at => at).min() else return network
+    var now = upcoming.filter_map(at => at).min() else return network
+
+    // A deadline can make a minute worth playing, but can't keep the season going.
+    if network.next_deadline() is some(deadline) { now = min(now, deadline) }
 
     network.advance_to(now)
     conditions.expire(now)
@@ -56,6 +59,7 @@ pub fn play_watched(season: Season, seed: Int, watch: fn(Network)) -> Network {
       played += 1
     }
 
+    network.drop_expired()
     network.set_links(conditions.links())
     network.exchange()
     watch(network)

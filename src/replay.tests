@@ -1,6 +1,6 @@
 import ./journal { Entry }
 import ./score_book { RadioId }
-import ./season
+import ./season { Lifetime }
 
 const cast = "radio town\nradio truck room 1\nradio camp\nradio pack\n"
 const town = RadioId(0)
@@ -8,8 +8,8 @@ const truck = RadioId(1)
 const camp = RadioId(2)
 const pack = RadioId(3)
 
-fn played(lines: [Str], seed: Int = 1) -> Network {
-  play(season.parse(cast + lines.join("\n")), seed)
+fn played(lines: [Str], seed: Int = 1, expire: Str = "") -> Network {
+  play(season.parse(cast + lines.join("\n"), Lifetime.read(expire)), seed)
 }
 
 // Returns the radios that a message went through before its destination, if it arrived.
@@ -243,4 +243,32 @@ test "a wipe during a meeting is a flicker to the other radio, and spares that m
   expect network.carriers(0) == []
   expect network.journal.meetings == Map.of_pairs([((town, camp), 2), ((camp, town), 1)])
   expect network.radios[0].book.score(camp) == 3000 and network.radios[2].book.score(town) == 3000
+}
+
+test "a copy that a deadline makes room for is made in that minute, in a quiet meeting" {
+  lines = [
+    "1 05:00 meet truck camp 5m",
+    "1 06:07 send town camp",
+    "1 06:10 meet town truck 3h",
+    "1 06:30 send town camp",
+  ]
+
+  stories = played(lines, expire: "1h").journal.stories
+  expect stories[1].entries[0] is Entry { at, happening: :copied(_) } and at == 7 * 60 + 7
+}
+
+test "a drop that makes no copy due doesn't change which packets are lost" (seed: Int) {
+  later = List.filled_by(12, hour => "1 {hour + 8}:00 meet town pack 1m loss 50%").join("\n")
+  lines = [
+    "1 05:00 meet truck camp 5m",
+    "1 05:30 send town camp",
+    "1 05:30 meet town truck 1m",
+    "1 06:00 meet town truck 45m loss 20%",
+    later,
+  ]
+
+  dropped = played(lines, seed, "1h")
+  kept = played(lines, seed)
+  expect dropped.held_counts() == [0, 0, 0, 0] and kept.held_counts() == [1, 1, 0, 0]
+  expect dropped.radios.map(radio => radio.book.known) == kept.radios.map(radio => radio.book.known)
 }

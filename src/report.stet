@@ -1,8 +1,8 @@
 // Turns a played season into the text that the command prints.
 import unicode
 import ./journal { Delivery, Happening, Story }
-import ./messages { MessageId }
-import ./minutes
+import ./messages { MessageId, has_come }
+import ./minutes { Minute }
 import ./network { Network }
 import ./score_book { RadioId }
 import ./scores { Score }
@@ -18,7 +18,7 @@ pub fn messages_text(season: Season, network: Network) -> Text {
   holders = holders_by_message(network)
   var text = ""
   for index, story in network.journal.stories {
-    text.add(story_text(season, MessageId(index), story, holders[index]))
+    text.add(story_text(season, MessageId(index), story, holders[index], network.now))
     text.add("\n")
   }
 
@@ -35,15 +35,28 @@ fn holders_by_message(network: Network) -> List<List<RadioId>> {
   holders
 }
 
-fn story_text(season: Season, id: MessageId, story: Story, holders: [RadioId]) -> Text {
+fn has_missed(story: Story, end: Minute) -> Bool {
+  has_come(story.letter.deadline, end) and story.first_delivery() is none
+}
+
+fn story_text(
+  season: Season,
+  id: MessageId,
+  story: Story,
+  holders: [RadioId],
+  end: Minute,
+) -> Text {
   writer = season.name(story.letter.from)
   var text = "Message {number(id)}, {writer} to {season.name(story.letter.to)}"
+  if story.letter.deadline is some(at) { text.add(", due before day {minutes.text(at)}") }
   if not story.letter.text.is_empty() { text.add(": {story.letter.text}") }
 
   arrival = story.first_delivery()
   if arrival is some((at, delivery)) {
     took = minutes.length_text(at - story.written_at)
     text.add("\n  Delivered in {took} by {path_text(season, story, delivery)}\n")
+  } else if has_missed(story, end) {
+    text.add("\n  Missed its deadline\n")
   } else {
     text.add("\n  Not delivered, and {holders_text(season, holders)}\n")
   }
@@ -85,6 +98,7 @@ fn happening_text(season: Season, happening: Happening) -> Text {
       "{scored(season, eviction.radio, eviction.score)} evicted it for {newcomer}"
     }
     :dropped_on_receipt(radio) => "{season.name(radio)} got the receipt and dropped it"
+    :dropped_at_deadline(radio) => "{season.name(radio)} dropped it at its deadline"
     :wiped(radio) => "{season.name(radio)} was wiped and lost it"
   }
 }

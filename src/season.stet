@@ -4,6 +4,7 @@ import ./score_book { RadioId }
 
 const default_room = 20
 const last_day = 3660
+const longest_lifetime = 3660 * minutes.per_day
 
 pub data RadioSetup { name: Text, room: Size }
 
@@ -16,9 +17,22 @@ pub fn Pair.directions(self) -> [(RadioId, RadioId); 2] { [(@first, @second), (@
 
 pub type Percent = Int where 0 <= it <= 100
 
+// How long after a message is written its deadline comes.
+pub data Lifetime { length: Minute } where 1 <= length <= longest_lifetime
+
+pub Lifetime is Shown, FromText {
+  misfit = "must be a length from 1m to 3660d"
+  fn text(self) -> Text { "{@length}m" }
+
+  fn read(text: Str) -> Lifetime? {
+    length = try minutes.parse_length(text)
+    if length <= longest_lifetime { Lifetime { length } } else { none }
+  }
+}
+
 // `loss` is the chance that each packet is lost.
 pub data Contact { pair: Pair, until: Minute, loss: Percent = 0 }
-pub data Letter { from: RadioId, to: RadioId, text: Text }
+pub data Letter { from: RadioId, to: RadioId, text: Text, deadline: Minute? = none }
 pub data Outage { radio: RadioId, until: Minute }
 
 pub type Action = meet(Contact) | send(Letter) | off(Outage) | wipe(RadioId)
@@ -45,10 +59,11 @@ data Problem { text: Text }
 
 fn expected(what: Str) -> Problem { Problem { text: "expected {what}" } }
 
-type Parser { season: Season = Season {}, ids: Map<Text, RadioId> = Map() }
+type Parser { expire: Lifetime?, season: Season = Season {}, ids: Map<Text, RadioId> = Map() }
 
-pub fn parse(input: Str) -> Season {
-  var parser = Parser {}
+// `expire` gives each message from `send` a deadline.
+pub fn parse(input: Str, expire: Lifetime? = none) -> Season {
+  var parser = Parser { expire }
   for index, line in input.trim_prefix("\u{feff}").lines() {
     parser.add_line(line) catch e { fail BadLine { number: index + 1, problem: e.text } }
   }
@@ -127,7 +142,8 @@ fn Parser.action(self, at: Minute, verb: Str, words: [Str]) -> Action {
     "send" => {
       [a, b, ..] = words else fail expected("send FROM TO [TEXT]")
       (from, to) = @two_radios(a, b)
-      :send(Letter { from, to, text: words[2..].join(" ") })
+      deadline = @expire.map(lifetime => at + lifetime.length)
+      :send(Letter { from, to, text: words[2..].join(" "), deadline })
     }
     "off" => {
       [name, length] = words else fail expected("off RADIO LENGTH")

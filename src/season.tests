@@ -98,3 +98,22 @@ test "an event may last until the midnight that ends day 3660, and not a minute 
   expect problem_with(latest) == "nothing"
   expect problem_with(too_late) == "a season has to end by day 3660"
 }
+
+fn lifetime_minutes(word: Str) -> Int? { Lifetime.read(word)?.length }
+
+test lifetime_minutes {
+  "1m"          => 1
+  "3660d"       => 5_270_400
+  "87840h"      => 5_270_400
+  "5270400m"    => 5_270_400
+  "5270401m"    => none
+  "87841h"      => none
+  "3661d"       => none
+  "4294967296d" => none
+  "0m"          => none
+  "+5m"         => none
+  "90s"         => none
+  "1h30m"       => none
+  "20"          => none
+  ""            => none
+}
