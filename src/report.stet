@@ -22,7 +22,7 @@ pub fn messages_text(season: Season, network: Network) -> Text {
     text.add("\n")
   }
 
-  text + totals_text(network.journal.stories)
+  text + totals_text(network.journal.stories) + totals_by_kind_text(network)
 }
 
 // Returns the radios that still hold each message.
@@ -48,6 +48,7 @@ fn story_text(
 ) -> Text {
   writer = season.name(story.letter.from)
   var text = "Message {number(id)}, {writer} to {season.name(story.letter.to)}"
+  if story.letter.is_urgent { text.add(", urgent") }
   if story.letter.deadline is some(at) { text.add(", due before day {minutes.text(at)}") }
   if not story.letter.text.is_empty() { text.add(": {story.letter.text}") }
 
@@ -117,20 +118,44 @@ fn median(waits: [Int]) -> Int? {
   waits.sorted().get((waits.size - 1) / 2)
 }
 
+// Returns how long a message took to arrive, if it did.
+fn wait_for(story: Story) -> Int? {
+  (at, _) = try story.first_delivery()
+  at - story.written_at
+}
+
+fn median_text(waits: [Int]) -> Text {
+  wait = median(waits) else return ""
+  ", with a median wait of {minutes.length_text(wait)}"
+}
+
 fn totals_text(stories: [Story]) -> Text {
-  var waits = List<Int>(), handoffs = 0, evictions = 0
+  var handoffs = 0, evictions = 0
   for story in stories {
-    if story.first_delivery() is some((at, _)) { waits.push(at - story.written_at) }
     handoffs += story.entries.count(entry => entry.happening is :copied(_))
     evictions += story.entries.count(entry => entry.happening is :evicted(_))
   }
 
-  var text = "Delivered {waits.size.with_commas()} of {stories.size.with_noun("message")}"
-  if median(waits) is some(wait) {
-    text.add(", with a median wait of {minutes.length_text(wait)}")
+  waits = stories.filter_map(wait_for)
+  "Delivered {waits.size.with_commas()} of {stories.size.with_noun("message")}{median_text(waits)}"
+    + ". {handoffs.with_noun("handoff")} to carriers, {evictions.with_noun("eviction")}.\n"
+}
+
+// Returns a line for each kind of message, or nothing if no message has a deadline.
+fn totals_by_kind_text(network: Network) -> Text {
+  stories = network.journal.stories
+  if stories.all(story => story.letter.deadline is none) { return "" }
+
+  var text = ""
+  for (kind, is_urgent) in [("Urgent", true), ("Ordinary", false)] {
+    of_kind = stories.filter(story => story.letter.is_urgent == is_urgent)
+    waits = of_kind.filter_map(wait_for)
+    missed = of_kind.count(story => has_missed(story, network.now))
+    text.add("{kind}: delivered {waits.size.with_commas()} of {of_kind.size.with_commas()}")
+    text.add("{median_text(waits)}. {missed.with_commas()} missed.\n")
   }
 
-  text + ". {handoffs.with_noun("handoff")} to carriers, {evictions.with_noun("eviction")}.\n"
+  text
 }
 
 // Returns a table with a row for each radio, and a column for each radio that it might reach.

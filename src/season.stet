@@ -32,7 +32,15 @@ pub Lifetime is Shown, FromText {
 
 // `loss` is the chance that each packet is lost.
 pub data Contact { pair: Pair, until: Minute, loss: Percent = 0 }
-pub data Letter { from: RadioId, to: RadioId, text: Text, deadline: Minute? = none }
+
+pub data Letter {
+  from: RadioId,
+  to: RadioId,
+  text: Text,
+  is_urgent: Bool = false,
+  deadline: Minute? = none,
+}
+
 pub data Outage { radio: RadioId, until: Minute }
 
 pub type Action = meet(Contact) | send(Letter) | off(Outage) | wipe(RadioId)
@@ -145,6 +153,13 @@ fn Parser.action(self, at: Minute, verb: Str, words: [Str]) -> Action {
       deadline = @expire.map(lifetime => at + lifetime.length)
       :send(Letter { from, to, text: words[2..].join(" "), deadline })
     }
+    "urgent" => {
+      [a, b, length, ..] = words else fail expected("urgent FROM TO LENGTH [TEXT]")
+      (from, to) = @two_radios(a, b)
+      lifetime = Lifetime.read(length) else fail expected("a length from 1m to 3660d")
+      deadline = at + lifetime.length
+      :send(Letter { from, to, text: words[3..].join(" "), is_urgent: true, deadline })
+    }
     "off" => {
       [name, length] = words else fail expected("off RADIO LENGTH")
       :off(Outage { radio: @radio(name), until: at + parse_length(length) })
@@ -153,7 +168,7 @@ fn Parser.action(self, at: Minute, verb: Str, words: [Str]) -> Action {
       [name] = words else fail expected("wipe RADIO")
       :wipe(@radio(name))
     }
-    else => fail expected("meet, send, off or wipe")
+    else => fail expected("meet, send, urgent, off or wipe")
   }
 }
 

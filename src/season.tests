@@ -68,7 +68,7 @@ test problem_with {
   "radio c room -1"                       => "expected a number of messages after room"
   "hello"                                 => "expected radio NAME, or DAY HH:MM and what happens"
   "1 25:00 meet a b 5m"                   => "expected a day and a time, as in 1 06:30"
-  "1 06:00 greet a b"                     => "expected meet, send, off or wipe"
+  "1 06:00 greet a b"                     => "expected meet, send, urgent, off or wipe"
   "1 06:00 off a"                         => "expected off RADIO LENGTH"
   "1 06:00 wipe a b"                      => "expected wipe RADIO"
   "1 06:00 meet a b"                      => "expected meet RADIO RADIO LENGTH [loss PERCENT]"
@@ -79,6 +79,11 @@ test problem_with {
   "1 06:00 meet a c 5m"                   => "radio c hasn't been declared"
   "1 06:00 send a"                        => "expected send FROM TO [TEXT]"
   "1 06:00 send b b"                      => "expected two different radios"
+  "1 06:00 urgent a b"                    => "expected urgent FROM TO LENGTH [TEXT]"
+  "1 06:00 urgent a a 2d"                 => "expected two different radios"
+  "1 06:00 urgent a b Bear"               => "expected a length from 1m to 3660d"
+  "1 06:00 urgent a b 0m"                 => "expected a length from 1m to 3660d"
+  "1 06:00 urgent a b 3661d"              => "expected a length from 1m to 3660d"
   "1 06:00 send a b \u{1b}"               => "the line has a control character"
   "4294967295 23:59 meet a b 4294967295d" => "a season has to end by day 3660"
 }
@@ -86,6 +91,7 @@ test problem_with {
 test "an event may last until the midnight that ends day 3660, and not a minute more" {
   (latest, too_late) = each(
     ("3660 23:59 send a b", "3661 00:00 send a b"),
+    ("3660 23:59 urgent a b 3660d", "3661 00:00 urgent a b 1m"),
     ("3660 23:59 wipe a", "3661 00:00 wipe a"),
     ("3660 23:59 meet a b 1m", "3660 23:59 meet a b 2m"),
     ("3660 23:59 meet a b 1m", "3661 00:00 meet a b 1m"),
