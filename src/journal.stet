@@ -9,7 +9,13 @@ import ./season { Letter }
 // `giver_score` is the learned one.
 pub data Delivery { giver: RadioId, giver_score: Score, path: List<Hop> }
 
-pub data Eviction { radio: RadioId, score: Score, newcomer: MessageId, newcomer_score: Score }
+pub data Eviction {
+  radio: RadioId,
+  score: Score,
+  newcomer: MessageId,
+  newcomer_score: Score,
+  is_newcomer_urgent: Bool,
+}
 
 pub type Happening =
   | copied(Hop)

@@ -73,28 +73,38 @@ pub fn Mailbag.write(edit self, take message: Message) {
   @own.push(message)
 }
 
-// Takes another radio's message. If there's no room, the scores decide which message is left out.
+// Every urgent message ranks above every ordinary one, and within a kind the score decides.
+fn rank(message: Message, score_of: pure fn(RadioId) -> Score) -> (Bool, Score) {
+  (message.is_urgent, score_of(message.destination))
+}
+
+// Claims use this in place of `rank`, so that a slip there can't change them too.
+pub spec fn outranks(a: Message, b: Message, score_of: pure fn(RadioId) -> Score) -> Bool {
+  if a.is_urgent != b.is_urgent { return a.is_urgent }
+  score_of(a.destination) > score_of(b.destination)
+}
+
+// Takes another radio's message. If there's no room, their ranks decide which message is left out.
 pub fn Mailbag.stow(
   edit self,
   take message: Message,
   score_of: pure fn(RadioId) -> Score,
 ) -> Stowing {
-  spec wanted = score_of((old message).destination)
   spec is_new =
     not (old self).holds((old message).id) and not has_receipt(old @receipts, (old message).id)
 
-  // A new message is taken exactly when there's room, or it outscores one that's carried.
+  // A new message is taken exactly when there's room, or it outranks one that's carried.
   claim (result is :stowed) == (is_new and (old @cargo).size < @room)
   claim (result is :refused)
     == (not is_new
       or ((old @cargo).size == @room
-        and every held in old @cargo { score_of(held.destination) >= wanted }))
+        and every held in old @cargo { not outranks(old message, held, score_of) }))
   claim if result is :refused { identical(self, old self) } else { @cargo.last() == old message }
 
-  // **Eviction.** What's evicted has the lowest score of all, which is below the newcomer's.
+  // **Eviction.** What's evicted has the lowest rank of all, which is below the newcomer's.
   claim if result is :replaced(evicted) {
-    score_of(evicted.destination) < wanted
-      and every held in old @cargo { score_of(evicted.destination) <= score_of(held.destination) }
+    outranks(old message, evicted, score_of)
+      and every held in old @cargo { not outranks(evicted, held, score_of) }
   }
 
   // Nothing else is lost.
@@ -106,9 +116,7 @@ pub fn Mailbag.stow(
     any at in 0..(old @cargo).size {
       (old @cargo)[at] == evicted
         and @cargo == (old @cargo)[..at] + (old @cargo)[at + 1..] + [old message]
-        and every earlier in (old @cargo)[..at] {
-          score_of(earlier.destination) > score_of(evicted.destination)
-        }
+        and every earlier in (old @cargo)[..at] { outranks(earlier, evicted, score_of) }
     }
   }
 
@@ -119,8 +127,8 @@ pub fn Mailbag.stow(
   }
 
   // Of equals, the one that came first goes, since it has had the most chances to be passed on.
-  weakest = @cargo.find_min_by(held => score_of(held.destination)) else return :refused
-  if score_of(@cargo[weakest].destination) >= score_of(message.destination) { return :refused }
+  weakest = @cargo.find_min_by(held => rank(held, score_of)) else return :refused
+  if rank(@cargo[weakest], score_of) >= rank(message, score_of) { return :refused }
 
   evicted = @cargo.remove(weakest)
   @cargo.push(message)

@@ -47,3 +47,25 @@ test "a receipt drops its message and keeps it out" {
   expect bag.held_ids() == Set.of([MessageId(2)])
   expect bag.stow(message(each(0, 1, 70), near), score) == :refused
 }
+
+fn urgent(id: Size, destination: RadioId) -> Message {
+  Message { ..message(id, destination), is_urgent: true }
+}
+
+test "an urgent message ranks above every ordinary one, and by score among its own kind" {
+  var bag = Mailbag(3)
+  expect bag.stow(urgent(0, far), score) == :stowed
+  expect bag.stow(message(1, near), score) == :stowed
+  expect bag.stow(message(2, far), score) == :stowed
+  expect bag.stow(urgent(3, far), score) == :replaced(message(2, far))
+  expect bag.stow(urgent(4, far), score) == :replaced(message(1, near))
+  expect bag.stow(message(5, near), score) == :refused
+  expect bag.stow(urgent(6, far), score) == :refused
+  expect bag.stow(urgent(7, near), score) == :replaced(urgent(0, far))
+}
+
+test "an urgent message doesn't evict a radio's own ordinary one" {
+  var bag = Mailbag(0)
+  bag.write(message(0, far))
+  expect bag.stow(urgent(1, near), score) == :refused
+}

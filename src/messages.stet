@@ -14,6 +14,7 @@ pub data Hop { at: Minute, giver: RadioId, giver_score: Score, taker: RadioId, t
 pub data Message {
   id: MessageId,
   destination: RadioId,
+  is_urgent: Bool = false,
   deadline: Minute? = none,
   path: List<Hop> = [],
 }

@@ -113,9 +113,10 @@ fn Network.mark_crossings(edit self, crossed: Map<RadioId, Set<RadioId>>) {
 
 pub fn Network.write(edit self, letter: Letter) {
   id = @journal.begin_story(@now, letter)
-  @radio(letter.from).write(Message { id, destination: letter.to, deadline: letter.deadline })
-  if letter.deadline is some(deadline) { @deadlines.push(deadline, is_sooner) }
-  @mark_news(letter.from)
+  Letter { from, to, is_urgent, deadline, .. } = letter
+  @radio(from).write(Message { id, destination: to, is_urgent, deadline })
+  if deadline is some(at) { @deadlines.push(at, is_sooner) }
+  @mark_news(from)
 }
 
 fn is_sooner(a: Minute, b: Minute) -> Bool { a < b }
@@ -178,6 +179,7 @@ pub fn Network.exchange(edit self) {
       score: @radio(taker).book.carrier_score(loser.destination),
       newcomer: transfer.message.id,
       newcomer_score: hop.taker_score,
+      is_newcomer_urgent: transfer.message.is_urgent,
     }
 
     evictions.push((loser.id, eviction))

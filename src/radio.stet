@@ -222,6 +222,10 @@ pub fn Radio.offers(self, peer: Summary) -> List<Transfer> {
   wanted.map(message => @transfer(message))
 }
 
+spec fn Radio.ranks_above(self, a: Message, b: Message) -> Bool {
+  mailbag.outranks(a, b, other => @book.carrier_score(other))
+}
+
 // The taker compares the scores again, since its Summary may have been out of date.
 pub fn Radio.receive(edit self, transfer: Transfer) -> Arrival {
   spec id = transfer.message.id
@@ -266,12 +270,10 @@ pub fn Radio.receive(edit self, transfer: Transfer) -> Arrival {
     result is :carried(_, none)
   }
 
-  // So does a full one, if it carries anything that it has a lower score for.
+  // So does a full one, if it carries anything that ranks lower.
   claim if destination != @id
       and @book.carrier_score(destination) > transfer.giver_score
-      and (old @bag.cargo).any(
-        held => @book.carrier_score(held.destination) < @book.carrier_score(destination)
-      )
+      and (old @bag.cargo).any(held => @ranks_above(transfer.message, held))
       and not (old @bag).holds(id)
       and not has_receipt(old @bag.receipts, id)
       and not is_late {
@@ -286,19 +288,20 @@ pub fn Radio.receive(edit self, transfer: Transfer) -> Arrival {
       and every held in old @bag.cargo { @bag.cargo.has(held) or evicted == held }
   }
 
-  // It evicts only when it's full, and by its own scores.
+  // It evicts only when it's full, and by urgency and then its own scores.
   claim if result is :carried(_, some(evicted)) {
     (old @bag.cargo).size == @bag.room and (old @bag.cargo).has(evicted)
   }
 
-  claim if result is :carried(hop, some(evicted)) {
-    @book.carrier_score(evicted.destination) < hop.taker_score and every held in old @bag.cargo {
-      @book.carrier_score(evicted.destination) <= @book.carrier_score(held.destination)
-    }
+  claim if result is :carried(_, some(evicted)) {
+    @ranks_above(transfer.message, evicted)
+      and every held in old @bag.cargo { not @ranks_above(evicted, held) }
   }
 
-  // Nothing is evicted that the radio could deliver right now.
-  claim if result is :carried(_, some(evicted)) { not @book.is_in_range(evicted.destination) }
+  // What the radio could deliver right now is evicted only if it's ordinary, for urgent mail.
+  claim if result is :carried(_, some(evicted)) and @book.is_in_range(evicted.destination) {
+    transfer.message.is_urgent and not evicted.is_urgent
+  }
 
   claim identical(@book, old @book)
   claim if result is :refused { identical(self, old self) }

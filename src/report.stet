@@ -95,7 +95,8 @@ fn happening_text(season: Season, happening: Happening) -> Text {
     }
     :delivered(delivery) => "{scored(season, delivery.giver, delivery.giver_score)} delivered it"
     :evicted(eviction) => {
-      newcomer = "message {number(eviction.newcomer)} ({eviction.newcomer_score})"
+      kind = if eviction.is_newcomer_urgent { "urgent message" } else { "message" }
+      newcomer = "{kind} {number(eviction.newcomer)} ({eviction.newcomer_score})"
       "{scored(season, eviction.radio, eviction.score)} evicted it for {newcomer}"
     }
     :dropped_on_receipt(radio) => "{season.name(radio)} got the receipt and dropped it"
