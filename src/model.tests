@@ -3,7 +3,6 @@
 // code.
 import ./replay
 import ./report
-import ./season
 import ./worlds { World, clock, radio_count, random_world }
 
 // One copy of a message. `steps` has the positions of the lines that tell how it came here.
@@ -12,7 +11,16 @@ data Item { id: Int, to: Int, is_own: Bool, route: Text, steps: List<Int> = [] }
 data Arrival { wait: Int, route: Text, steps: List<Int> }
 
 // What the report has to say of one message.
-data Tale { from: Int, to: Int, written_at: Int, lines: List<Text> = [], arrival: Arrival? = none }
+data Tale {
+  from: Int,
+  to: Int,
+  written_at: Int,
+  is_urgent: Bool,
+  deadline: Int?,
+  is_overdue: Bool = false,
+  lines: List<Text> = [],
+  arrival: Arrival? = none,
+}
 
 data Node {
   scores: [Int; radio_count] = [0; radio_count],
@@ -85,14 +93,19 @@ fn Model.hear(edit self, radio: Int, peer: Int) {
   @learn_receipts(radio, peer)
 }
 
+// Being urgent is worth more than any score.
+fn Model.rank(self, radio: Int, item: Item) -> Int {
+  @nodes[radio].worth(item.to) + (if @tales[item.id].is_urgent { 1_000_000 } else { 0 })
+}
+
 fn Model.offer(edit self, giver: Int, taker: Int, item: Item, room: Int) {
-  scores = List.filled_by(radio_count, to => @nodes[taker].worth(to))
   if @nodes[taker].items.any(held => held.id == item.id) { return }
   cargo = @nodes[taker].items.filter(held => not held.is_own)
   if cargo.size == room {
-    loser = cargo.sorted_by(held => scores[held.to]).first() else return
-    if scores[loser.to] >= scores[item.to] { return }
-    newcomer = "message {item.id + 1} ({scores[item.to]})"
+    loser = cargo.sorted_by(held => @rank(taker, held)).first() else return
+    if @rank(taker, loser) >= @rank(taker, item) { return }
+    kind = if @tales[item.id].is_urgent { "urgent " } else { "" }
+    newcomer = "{kind}message {item.id + 1} ({@nodes[taker].worth(item.to)})"
     @evicted.push((loser.id, "{@scored(taker, loser.to)} evicted it for {newcomer}"))
     @evictions += 1
     @nodes[taker].items.retain(held => held.id != loser.id)
@@ -130,6 +143,18 @@ fn Model.connect(edit self, world: World) -> List<(Int, Int)> {
   working
 }
 
+fn Model.drop_overdue(edit self) {
+  for id in 0..@tales.size {
+    if @tales[id].deadline != @now { continue }
+    @tales[id].is_overdue = true
+    for radio in 0..radio_count {
+      if not @nodes[radio].items.any(item => item.id == id) { continue }
+      @note(id, "r{radio} dropped it at its deadline")
+      @nodes[radio].items.retain(item => item.id != id)
+    }
+  }
+}
+
 fn Model.play_minute(edit self, world: World) {
   if @now % 60 == 0 { @fade() }
   for plan in world.plans.filter(plan => plan.at == @now and plan.kind is :wipe) {
@@ -137,9 +162,12 @@ fn Model.play_minute(edit self, world: World) {
     @nodes[plan.a] = Node {}
   }
 
-  for plan in world.plans.filter(plan => plan.at == @now and plan.kind is :send) {
+  @drop_overdue()
+  for plan in world.plans.filter(plan => plan.at == @now and plan.kind is :send | :urgent) {
     id = @tales.size
-    @tales.push(Tale { from: plan.a, to: plan.b, written_at: @now })
+    is_urgent = plan.kind is :urgent
+    deadline = world.deadline(plan)
+    @tales.push(Tale { from: plan.a, to: plan.b, written_at: @now, is_urgent, deadline })
     @note(id, "written on r{plan.a}")
     @nodes[plan.a].items.push(Item { id, to: plan.b, is_own: true, route: "r{plan.a}" })
   }
@@ -173,6 +201,8 @@ fn Model.outcome(self, id: Int) -> Text {
     return "Delivered in {length(arrival.wait)} by {arrival.route} > r{@tales[id].to}"
   }
 
+  if @tales[id].is_overdue { return "Missed its deadline" }
+
   var holders = List<Text>()
   for radio, node in @nodes {
     if node.items.any(item => item.id == id) { holders.push("r{radio}") }
@@ -182,18 +212,37 @@ fn Model.outcome(self, id: Int) -> Text {
   "Not delivered, and still held by {holders.join(", ")}"
 }
 
-fn Model.totals(self) -> Text {
-  var waits = @tales.filter_map(tale => tale.arrival?.wait).sorted()
-  var text = "Delivered {waits.size} of {counted(@tales.size, "message")}"
+fn median_wait(tales: [Tale]) -> Text {
+  var waits = tales.filter_map(tale => tale.arrival?.wait).sorted()
   while waits.size > 2 { waits = copy waits[1..waits.size - 1] }
-  if waits.first() is some(median) { text.add(", with a median wait of {length(median)}") }
-  "{text}. {counted(@handoffs, "handoff")} to carriers, {counted(@evictions, "eviction")}."
+  if waits.first() is some(median) { ", with a median wait of {length(median)}" } else { "" }
+}
+
+fn kind_totals(tales: [Tale]) -> Text {
+  delivered = tales.count(tale => tale.arrival is not none)
+  missed = tales.count(tale => tale.arrival is none and tale.is_overdue)
+  "delivered {delivered} of {tales.size}{median_wait(tales)}. {missed} missed."
+}
+
+fn Model.totals(self) -> Text {
+  delivered = @tales.count(tale => tale.arrival is not none)
+  var text = "Delivered {delivered} of {counted(@tales.size, "message")}{median_wait(@tales)}"
+  text.add(". {counted(@handoffs, "handoff")} to carriers, {counted(@evictions, "eviction")}.")
+  if @tales.any(tale => tale.deadline is not none) {
+    text.add("\nUrgent: {kind_totals(@tales.filter(tale => tale.is_urgent))}")
+    text.add("\nOrdinary: {kind_totals(@tales.filter(tale => not tale.is_urgent))}")
+  }
+
+  text
 }
 
 fn Model.messages_text(self) -> Text {
   var text = ""
   for id, tale in @tales {
-    text.add("Message {id + 1}, r{tale.from} to r{tale.to}\n  {@outcome(id)}\n")
+    text.add("Message {id + 1}, r{tale.from} to r{tale.to}")
+    if tale.is_urgent { text.add(", urgent") }
+    if tale.deadline is some(at) { text.add(", due before day {clock(at)}") }
+    text.add("\n  {@outcome(id)}\n")
     for index, line in tale.lines {
       is_starred = tale.arrival is some(arrival) and arrival.steps.has(index)
       text.add("  {if is_starred { "*" } else { " " }} {line}\n")
@@ -226,7 +275,7 @@ fn expect_the_models_report(world: World, seed: Int) {
     model.play_minute(world)
   }
 
-  given = season.parse(world.text())
+  given = world.parsed()
   network = replay.play(given, seed)
   expect report.messages_text(given, network) == model.messages_text()
   expect report.scores_text(given, network) == model.scores_text()
@@ -247,4 +296,15 @@ test "the whole report of a busy day is the model's" (seed: Int) {
 test "the whole report of several quiet days is the model's" (seed: Int) {
   set_time_limit(120s)
   expect_the_models_report(random_world(seed, all_or_nothing, :quiet), seed)
+}
+
+test "with urgent messages and deadlines, the whole report is the model's" (seed: Int) {
+  set_time_limit(120s)
+  world = each(
+    worlds.flickering_world(seed, all_or_nothing),
+    random_world(seed, all_or_nothing, :busy),
+    random_world(seed, all_or_nothing, :quiet),
+  )
+
+  expect_the_models_report(world.with_deadlines(seed), seed)
 }

@@ -1,6 +1,7 @@
 // Random seasons for tests, kept as plain plans so that a test can tell who is linked when without
 // asking the program.
 import random
+import ./season { Lifetime, Season }
 
 pub const radio_count = 5
 
@@ -11,9 +12,9 @@ pub table Pace | spacing: Int {
   quiet        | 23
 }
 
-pub type Kind = meet(loss: Int) | send | off | wipe
+pub type Kind = meet(loss: Int) | send | urgent | off | wipe
 pub data Plan { at: Int, kind: Kind, a: Int, b: Int, length: Int }
-pub data World { rooms: List<Int>, plans: List<Plan> }
+pub data World { rooms: List<Int>, plans: List<Plan>, expire: Int? = none }
 
 pub fn random_world(seed: Int, losses: [Int], pace: Pace) -> World {
   var rng = random.new(seed), plans = List<Plan>()
@@ -54,6 +55,37 @@ pub fn flickering_world(seed: Int, losses: [Int]) -> World {
   World { rooms: List.filled_by(radio_count, _ => rng.below(4)), plans }
 }
 
+// Returns the world with about half of its messages urgent, and mostly with `--expire` too. Half of
+// the urgent ones are due in the minute that a later event begins or the season ends, and the rest
+// at any time up to a while after that.
+pub fn World.with_deadlines(self, seed: Int) -> World {
+  var rng = random.new(~seed), plans = @plans
+  moments = @plans.map(plan => plan.at) + [@end()]
+  for edit plan in plans {
+    if plan.kind is not :send or rng.chance(0.5) { continue }
+    plan.kind = :urgent
+    plan.length = rng.between(1, @end() / 2)
+    if rng.choice(moments.filter(at => at > plan.at)) is some(at) and rng.chance(0.5) {
+      plan.length = at - plan.at
+    }
+  }
+
+  World {
+    rooms: @rooms,
+    plans,
+    expire: if rng.chance(0.7) { rng.between(1, @end()) } else { none },
+  }
+}
+
+pub fn World.parsed(self) -> Season {
+  season.parse(@text(), @expire.map(length => Lifetime { length }))
+}
+
+// Returns the deadline of the message that a plan writes.
+pub fn World.deadline(self, plan: Plan) -> Int? {
+  if plan.kind is :urgent { plan.at + plan.length } else { plan.at + (try @expire) }
+}
+
 pub fn World.text(self) -> Text {
   var text = ""
   for radio, room in @rooms { text.add("radio r{radio} room {room}\n") }
@@ -61,6 +93,7 @@ pub fn World.text(self) -> Text {
     action = match plan.kind {
       :meet(loss) => "meet r{plan.a} r{plan.b} {plan.length}m loss {loss}%"
       :send => "send r{plan.a} r{plan.b}"
+      :urgent => "urgent r{plan.a} r{plan.b} {plan.length}m"
       :off => "off r{plan.a} {plan.length}m"
       :wipe => "wipe r{plan.a}"
     }
@@ -92,6 +125,6 @@ pub fn World.link(self, a: Int, b: Int, now: Int) -> Int? {
 
 pub fn World.end(self) -> Int {
   ends =
-    @plans.map(plan => if plan.kind is :send | :wipe { plan.at } else { plan.at + plan.length })
+    @plans.map(plan => if plan.kind is :meet(_) | :off { plan.at + plan.length } else { plan.at })
   ends.max() else 0
 }
