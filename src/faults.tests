@@ -1,6 +1,6 @@
 // Checks the rules on random seasons with every kind of fault, including partial packet loss.
 import ./journal { Journal }
-import ./messages { MessageId }
+import ./messages { Message, MessageId }
 import ./radio { Radio }
 import ./replay
 import ./report
@@ -8,11 +8,16 @@ import ./score_book { RadioId }
 import ./season
 import ./worlds { World, radio_count, random_world }
 
+// Runs the test on the world as it is, and again with urgent messages and deadlines.
+fn with_and_without_deadlines(world: World, seed: Int) -> World {
+  each(world, world.with_deadlines(seed))
+}
+
 // With random losses there's no single right answer, so this checks that the journal could be true.
 test "under every fault, a copy moves only over a live link from a radio that has it" (seed: Int) {
   set_time_limit(120s)
-  world = random_world(seed, [0, 30, 60, 90], :busy)
-  network = replay.play(season.parse(world.text()), seed)
+  world = with_and_without_deadlines(random_world(seed, [0, 30, 60, 90], :busy), seed)
+  network = replay.play(world.parsed(), seed)
   for story in network.journal.stories {
     // The handoffs that brought each radio its copy.
     var held = Map.of_pairs([(story.letter.from, List<RadioId>())])
@@ -20,6 +25,10 @@ test "under every fault, a copy moves only over a live link from a radio that ha
     var is_delivered = false
     for entry in story.entries {
       minute = entry.at
+      if story.letter.deadline is some(deadline) and minute >= deadline {
+        expect minute == deadline and entry.happening is :wiped(_) | :dropped_at_deadline(_)
+      }
+
       match entry.happening {
         :copied(hop) => {
           expect world.link(Int(hop.giver), Int(hop.taker), minute) is not none
@@ -36,7 +45,9 @@ test "under every fault, a copy moves only over a live link from a radio that ha
           is_delivered = true
         }
         :evicted(eviction) => {
-          expect eviction.score < eviction.newcomer_score
+          is_for_urgent = network.journal.stories[Int(eviction.newcomer)].letter.is_urgent
+          expect eviction.is_newcomer_urgent == is_for_urgent
+          expect (story.letter.is_urgent, eviction.score) < (is_for_urgent, eviction.newcomer_score)
           expect held.swap_remove(eviction.radio) is some(path) and not path.is_empty()
         }
         :dropped_on_receipt(radio) => expect is_delivered and held.swap_remove(radio) is not none
@@ -62,13 +73,14 @@ data Frame {
 data Film { world: World, frames: List<Frame>, journal: Journal }
 
 fn filmed(seed: Int) -> Film {
-  film_of(random_world(seed, [0, 30, 60, 90, 100], :busy), seed)
+  world = random_world(seed, [0, 30, 60, 90, 100], :busy)
+  film_of(with_and_without_deadlines(world, seed), seed)
 }
 
 fn film_of(world: World, seed: Int) -> Film {
   var latest = Frame { radios: List.filled_by(radio_count, index => Radio(RadioId(index), 0)) }
   var frames = List<Frame>()
-  played = replay.play_watched(season.parse(world.text()), seed, network => {
+  played = replay.play_watched(world.parsed(), seed, network => {
     frames.grow_to(network.now, latest)
     latest = Frame { radios: network.radios, meetings: network.journal.meetings }
     frames.push(Frame { ..latest, is_skipped: false })
@@ -91,6 +103,22 @@ fn Film.worth(self, radio: RadioId, now: Int, to: RadioId) -> Int {
   book = @frames[now].radios[Int(radio)].book
   is_counted = book.meetings.get(to) is some(meeting) and meeting.is_counted
   if is_counted and @can_talk(Int(radio), Int(to), now) { 10_000 } else { book.score(to) }
+}
+
+// Returns what decides an eviction. Whether the message is urgent comes from its letter, and not
+// from the copy.
+fn Film.rank(self, radio: RadioId, now: Int, message: Message) -> (Bool, Int) {
+  (@journal.stories[Int(message.id)].letter.is_urgent, @worth(radio, now, message.destination))
+}
+
+// Expects a radio to be full of messages that rank at least as high as this one.
+fn Film.expect_no_room(self, radio: Radio, now: Int, message: Message) {
+  expect radio.bag.cargo.size == @world.rooms[Int(radio.id)]
+  expect radio.bag.cargo.all(held => @rank(radio.id, now, held) >= @rank(radio.id, now, message))
+}
+
+fn Film.is_overdue(self, id: Int, now: Int) -> Bool {
+  @journal.stories[id].letter.deadline is some(deadline) and now >= deadline
 }
 
 fn Film.knows(self, radio: Int, now: Int, id: Int) -> Bool {
@@ -156,8 +184,9 @@ test "under every fault, a radio stays within its room and keeps its own message
       }
 
       expect radio.bag.cargo.size <= film.world.rooms[index]
-      expect radio.bag.own.map(message => Int(message.id))
-        == written[index].filter(id => not film.knows(index, now, id))
+      expect radio.bag.own.map(message => Int(message.id)) == written[index].filter(
+        id => not film.knows(index, now, id) and not film.is_overdue(id, now)
+      )
     }
   }
 }
@@ -250,8 +279,7 @@ test "under every fault, a link is tried again until it has nothing left to carr
         score = film.worth(taker.id, now, message.destination)
         is_better = score > film.worth(giver.id, now, message.destination)
         if is_better and not taker.bag.holds(message.id) {
-          expect taker.bag.cargo.size == film.world.rooms[b]
-          expect taker.bag.cargo.all(held => film.worth(taker.id, now, held.destination) >= score)
+          film.expect_no_room(taker, now, message)
         }
       }
     }
@@ -275,7 +303,8 @@ test "under every fault, a contact that loses everything changes nothing but the
 // A link that comes or goes changes what's due on the links beside it, whatever their loss.
 test "under every fault, a copy that's due over a sound link is made in that minute" (seed: Int) {
   set_time_limit(120s)
-  film = film_of(worlds.flickering_world(seed, [0, 0, 0, 30, 60, 100]), seed)
+  world = worlds.flickering_world(seed, [0, 0, 0, 30, 60, 100])
+  film = film_of(with_and_without_deadlines(world, seed), seed)
   for now in 1..film.frames.size {
     for (a, b) in directions().filter(((a, b)) => film.world.link(a, b, now) == 0) {
       before = film.frames[now - 1].radios[a].bag
@@ -289,10 +318,35 @@ test "under every fault, a copy that's due over a sound link is made in that min
 
         score = film.worth(taker.id, now, message.destination)
         if score > film.worth(giver.id, now, message.destination) {
-          expect taker.bag.cargo.size == film.world.rooms[b]
-          expect taker.bag.cargo.all(held => film.worth(taker.id, now, held.destination) >= score)
+          film.expect_no_room(taker, now, message)
         }
       }
     }
   }
+}
+
+test "under every fault, a copy has its message's urgency and deadline, and goes by then" (
+  seed: Int,
+) {
+  set_time_limit(120s)
+  world = random_world(seed, [0, 30, 60, 90, 100], :busy).with_deadlines(seed)
+  film = film_of(world, seed)
+  sends = world.plans.filter(plan => plan.kind is :send | :urgent).sorted_by(plan => plan.at)
+  for now, frame in film.frames {
+    for message in frame.radios.flat_map(radio => radio.bag.own + radio.bag.cargo) {
+      plan = sends[Int(message.id)]
+      expect (message.is_urgent, message.deadline) == (plan.kind is :urgent, world.deadline(plan))
+      if message.deadline is some(deadline) { expect now < deadline }
+    }
+  }
+}
+
+test "under every fault, a deadline that never comes changes nothing that happens" (seed: Int) {
+  set_time_limit(120s)
+  world = random_world(seed, [0, 30, 60, 90, 100], :busy)
+  played = replay.play(World { ..world, expire: world.end() + 1 }.parsed(), seed)
+  expected = replay.play(world.parsed(), seed)
+  expect played.journal.stories.map(story => story.entries)
+    == expected.journal.stories.map(story => story.entries)
+  expect played.radios.map(radio => radio.book) == expected.radios.map(radio => radio.book)
 }
