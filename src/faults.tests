@@ -184,7 +184,7 @@ test "under every fault, a radio stays within its room and keeps its own message
       }
 
       expect radio.bag.cargo.size <= film.world.rooms[index]
-      expect radio.bag.own.map(message => Int(message.id)) == written[index].filter(
+      expect radio.bag.own().map(message => Int(message.id)).sorted() == written[index].filter(
         id => not film.knows(index, now, id) and not film.is_overdue(id, now)
       )
     }
@@ -274,7 +274,7 @@ test "under every fault, a link is tried again until it has nothing left to carr
         expect taker.book.score(other) >= taker.book.score(giver.id) * onward / 20_000
       }
 
-      for message in giver.bag.own + giver.bag.cargo {
+      for message in giver.bag.own() + giver.bag.cargo {
         expect message.destination != taker.id
         score = film.worth(taker.id, now, message.destination)
         is_better = score > film.worth(giver.id, now, message.destination)
@@ -310,7 +310,7 @@ test "under every fault, a copy that's due over a sound link is made in that min
       before = film.frames[now - 1].radios[a].bag
       giver = film.frames[now].radios[a]
       taker = film.frames[now].radios[b]
-      for message in giver.bag.own + giver.bag.cargo {
+      for message in giver.bag.own() + giver.bag.cargo {
         // One that has just come waits a minute, and so does one that the taker has just lost.
         if not before.holds(message.id) or film.is_wiped(a, now) { continue }
         if film.frames[now - 1].radios[b].bag.holds(message.id) { continue }
@@ -333,7 +333,7 @@ test "under every fault, a copy has its message's urgency and deadline, and goes
   film = film_of(world, seed)
   sends = world.plans.filter(plan => plan.kind is :send | :urgent).sorted_by(plan => plan.at)
   for now, frame in film.frames {
-    for message in frame.radios.flat_map(radio => radio.bag.own + radio.bag.cargo) {
+    for message in frame.radios.flat_map(radio => radio.bag.own() + radio.bag.cargo) {
       plan = sends[Int(message.id)]
       expect (message.is_urgent, message.deadline) == (plan.kind is :urgent, world.deadline(plan))
       if message.deadline is some(deadline) { expect now < deadline }

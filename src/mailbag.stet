@@ -12,15 +12,18 @@ pub fn has_receipt(receipts: Receipts, id: MessageId) -> Bool { receipts.has(Int
 
 pub type Mailbag {
   pub readonly room: Size,
-  pub readonly own: List<Message> = [],    // These were written here, and take none of the room.
   pub readonly cargo: List<Message> = [],  // These are other radios', in the order they came.
   pub readonly receipts: Receipts = BitSet.new(),
+
+  // These were written here, and take none of the room. There may be a great many, so they're kept
+  // by deadline, and one can be dropped without a search.
+  written: Heap<Message> = Heap(),
 }
   claim @cargo.size <= @room
   claim every method { @room == old @room }
 
   // **Receipts.** No message is held once its receipt is known, and no receipt is forgotten.
-  claim every message in @own { not has_receipt(@receipts, message.id) }
+  claim every message in @own() { not has_receipt(@receipts, message.id) }
   claim every message in @cargo { not has_receipt(@receipts, message.id) }
   claim every method {
     every id: MessageId {
@@ -31,8 +34,8 @@ pub type Mailbag {
   // **Own messages.** Only a receipt or a deadline removes a message from the radio that it was
   // written on. Radio has the clock, and so says when.
   claim every method {
-    every message in old @own {
-      @own.has(message) or has_receipt(@receipts, message.id) or message.deadline is not none
+    every message in (old self).own() {
+      @own().has(message) or has_receipt(@receipts, message.id) or message.deadline is not none
     }
   }
 
@@ -40,16 +43,23 @@ pub type Stowing = stowed | replaced(evicted: Message) | refused
 
 pub fn Mailbag.new(room: Size) -> Mailbag { Mailbag { room } }
 
+fn is_due_sooner(a: Message, b: Message) -> Bool {
+  a.deadline is some(at) and not has_come(b.deadline, at)
+}
+
+// Returns the messages that were written here, in no particular order.
+pub fn Mailbag.own(self) -> [Message] { @written.unordered() }
+
 pub fn Mailbag.is_full(self) -> Bool { @cargo.size == @room }
 
 pub fn Mailbag.holds(self, id: MessageId) -> Bool {
-  claim result == any message in @own + @cargo { message.id == id }
+  claim result == any message in @own() + @cargo { message.id == id }
 
-  @own.any(message => message.id == id) or @cargo.any(message => message.id == id)
+  @own().any(message => message.id == id) or @cargo.any(message => message.id == id)
 }
 
 pub fn Mailbag.has_mail_for(self, destinations: Set<RadioId>) -> Bool {
-  @own.any(message => destinations.has(message.destination))
+  @own().any(message => destinations.has(message.destination))
     or @cargo.any(message => destinations.has(message.destination))
 }
 
@@ -57,20 +67,23 @@ pub fn Mailbag.held_ids(self) -> Set<MessageId> {
   claim every id: MessageId { result.has(id) == @holds(id) }
 
   var ids = Set<MessageId>()
-  for message in @own { ids.add(message.id) }
+  for message in @own() { ids.add(message.id) }
   for message in @cargo { ids.add(message.id) }
   ids
 }
 
-// Returns copies of the held messages that are wanted, with the radio's own first.
+// Returns copies of the held messages that are wanted, with the radio's own first, in the order
+// that they were written.
 pub fn Mailbag.select(self, is_wanted: fn(Message) -> Bool) -> List<Message> {
-  @own.filter(is_wanted) + @cargo.filter(is_wanted)
+  var own = @own().filter(is_wanted)
+  own.sort_by(message => message.id)
+  own + @cargo.filter(is_wanted)
 }
 
 pub fn Mailbag.write(edit self, take message: Message) {
   require not has_receipt(@receipts, message.id)
 
-  @own.push(message)
+  @written.push(message, is_due_sooner)
 }
 
 // Every urgent message ranks above every ordinary one, and within a kind the score decides.
@@ -144,7 +157,7 @@ pub fn Mailbag.add_receipts(edit self, receipts: Receipts) -> List<Message> {
   claim every held in old @cargo { @cargo.has(held) or has_receipt(receipts, held.id) }
 
   dropped = @select(message => has_receipt(receipts, message.id))
-  @own.retain(message => not has_receipt(receipts, message.id))
+  @written.retain(message => not has_receipt(receipts, message.id), is_due_sooner)
   @cargo.retain(message => not has_receipt(receipts, message.id))
   @receipts.add_all(receipts)
   dropped
@@ -152,8 +165,12 @@ pub fn Mailbag.add_receipts(edit self, receipts: Receipts) -> List<Message> {
 
 // Drops the messages whose deadlines have come, and returns them.
 pub fn Mailbag.drop_expired(edit self, now: Minute) -> List<Message> {
-  dropped = @select(message => has_come(message.deadline, now))
-  @own.retain(message => not has_come(message.deadline, now))
+  var dropped = @cargo.filter(message => has_come(message.deadline, now))
   @cargo.retain(message => not has_come(message.deadline, now))
+  while @written.peek() is some(next) and has_come(next.deadline, now) {
+    dropped.push(next)
+    @written.pop(is_due_sooner)
+  }
+
   dropped
 }

@@ -69,3 +69,18 @@ test "an urgent message doesn't evict a radio's own ordinary one" {
   bag.write(message(0, far))
   expect bag.stow(urgent(1, near), score) == :refused
 }
+
+test "own messages are dropped by deadline, and the rest are offered in the order written" (
+  deadlines: List<u8?>,
+  now: u8,
+) {
+  written = List.filled_by(deadlines.size, id => {
+    Message { ..message(id, far), deadline: deadlines[id].map(at => Minute(at)) }
+  })
+
+  var bag = Mailbag(0)
+  for letter in written { bag.write(letter) }
+  expect bag.drop_expired(now).sorted_by(held => held.id)
+    == written.filter(held => held.deadline is some(at) and at <= now)
+  expect bag.select(_ => true) == written.filter(held => (held.deadline else 256) > now)
+}

@@ -37,8 +37,8 @@ pub type Radio { pub readonly id: RadioId, pub readonly book: ScoreBook, pub rea
   }
 
   claim every method {
-    every message in old @bag.own {
-      @bag.own.has(message)
+    every message in (old @bag).own() {
+      @bag.own().has(message)
         or has_receipt(@bag.receipts, message.id)
         or has_come(message.deadline, @book.now)
     }
@@ -46,7 +46,7 @@ pub type Radio { pub readonly id: RadioId, pub readonly book: ScoreBook, pub rea
 
 pub fn Radio.new(id: RadioId, room: Size) -> Radio {
   claim result.id == id and result.bag.room == room
-  claim result.bag.own.is_empty() and result.bag.cargo.is_empty() and result.book.known.is_empty()
+  claim result.bag.own().is_empty() and result.bag.cargo.is_empty() and result.book.known.is_empty()
   claim every message: MessageId { not has_receipt(result.bag.receipts, message) }
 
   Radio { id, book: ScoreBook(id), bag: Mailbag(room) }
@@ -73,7 +73,7 @@ pub fn Radio.link_down(edit self, peer: RadioId) {
 
 pub fn Radio.write(edit self, take message: Message) {
   require message.path.is_empty() and not has_come(message.deadline, @book.now)
-  claim @bag.own == old @bag.own + [old message]
+  claim is_permutation(@bag.own(), (old @bag).own() + [old message])
   claim identical(@bag.cargo, old @bag.cargo) and identical(@book, old @book)
   claim identical(@bag.receipts, old @bag.receipts)
 
@@ -94,9 +94,12 @@ pub fn Radio.hello(self) -> Hello {
 // Whether the radio holds what it did before, less just the messages whose receipts it now knows,
 // and `dropped` lists those.
 spec fn Radio.has_dropped_delivered(self, before: Mailbag, dropped: [Message]) -> Bool {
-  @bag.own == before.own.filter(held => not has_receipt(@bag.receipts, held.id))
+  is_permutation(@bag.own(), before.own().filter(held => not has_receipt(@bag.receipts, held.id)))
     and @bag.cargo == before.cargo.filter(held => not has_receipt(@bag.receipts, held.id))
-    and dropped == (before.own + before.cargo).filter(held => has_receipt(@bag.receipts, held.id))
+    and is_permutation(
+      dropped,
+      (before.own() + before.cargo).filter(held => has_receipt(@bag.receipts, held.id)),
+    )
 }
 
 pub fn Radio.hear(edit self, hello: Hello) -> Heard {
@@ -158,7 +161,7 @@ fn Radio.transfer(self, message: Message) -> Transfer {
 // Whether this is a message that the radio holds, unchanged, under its own name and with its real
 // score. Claims use this in place of `transfer`, so that a slip there can't change them too.
 spec fn Radio.is_honest(self, sent: Transfer) -> Bool {
-  (@bag.own.has(sent.message) or @bag.cargo.has(sent.message))
+  (@bag.own().has(sent.message) or @bag.cargo.has(sent.message))
     and sent.giver == @id
     and sent.giver_score == @book.carrier_score(sent.message.destination)
 }
@@ -171,7 +174,7 @@ pub fn Radio.deliveries(self, peer: RadioId) -> List<Transfer> {
   }
 
   // None is held back.
-  claim every message in @bag.own + @bag.cargo {
+  claim every message in @bag.own() + @bag.cargo {
     if message.destination == peer { result.any(sent => sent.message == message) }
   }
 
@@ -206,7 +209,7 @@ pub fn Radio.offers(self, peer: Summary) -> List<Transfer> {
   claim every sent in result { not @book.is_in_range(sent.message.destination) }
 
   // A better carrier is offered every message that it lacks.
-  claim every message in @bag.own + @bag.cargo {
+  claim every message in @bag.own() + @bag.cargo {
     if score_for(peer.carrier_scores, message.destination)
           > @book.carrier_score(message.destination)
         and not peer.held.has(message.id) {
@@ -242,7 +245,7 @@ pub fn Radio.receive(edit self, transfer: Transfer) -> Arrival {
 
   // Taking delivery adds nothing to the bag, and removes nothing else.
   claim if result is :delivered {
-    @bag.own == (old @bag.own).filter(held => held.id != id)
+    is_permutation(@bag.own(), (old @bag).own().filter(held => held.id != id))
       and @bag.cargo == (old @bag.cargo).filter(held => held.id != id)
   }
 
@@ -283,7 +286,7 @@ pub fn Radio.receive(edit self, transfer: Transfer) -> Arrival {
   // It never takes a second copy, and loses only the message that it reports as evicted.
   claim if result is :carried(_, evicted) {
     not (old @bag).holds(id)
-      and @bag.own == old @bag.own
+      and @bag.own() == (old @bag).own()
       and @bag.cargo.size == (old @bag.cargo).size + (if evicted is none { 1 } else { 0 })
       and every held in old @bag.cargo { @bag.cargo.has(held) or evicted == held }
   }
@@ -338,7 +341,7 @@ pub fn Radio.receive(edit self, transfer: Transfer) -> Arrival {
 // beats the giver's.
 pub proof fn offers_follow_real_scores(giver: Radio, taker: Radio, message: Message) {
   claim giver.offers(taker.summary()).any(sent => sent.message == message)
-    == ((giver.bag.own.has(message) or giver.bag.cargo.has(message))
+    == ((giver.bag.own().has(message) or giver.bag.cargo.has(message))
       and taker.book.carrier_score(message.destination)
         > giver.book.carrier_score(message.destination)
       and not taker.bag.holds(message.id))
@@ -347,7 +350,7 @@ pub proof fn offers_follow_real_scores(giver: Radio, taker: Radio, message: Mess
 // **The mast.** A radio that's out of range of a message's destination never passes by one that's
 // in range and lacks it, whatever the two have learned.
 pub proof fn offers_to_a_radio_in_range(giver: Radio, taker: Radio, message: Message) {
-  require giver.bag.own.has(message) or giver.bag.cargo.has(message)
+  require giver.bag.own().has(message) or giver.bag.cargo.has(message)
   require taker.book.is_in_range(message.destination) and not taker.bag.holds(message.id)
   claim giver.book.is_in_range(message.destination)
     or giver.offers(taker.summary()).any(sent => sent.message == message)

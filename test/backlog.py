@@ -12,10 +12,26 @@ OUTCOMES = {
     "1 07:00 meet town camp 1m": "Delivered in 1h 0m by town > camp",
 }
 
-for ending, outcome in OUTCOMES.items():
-    season = "radio town\nradio camp\n" + "1 06:00 send town camp\n" * MESSAGES + ending
-    report = subprocess.run(
-        [os.environ["PROGRAM"], "play", "-"],
-        input=season, capture_output=True, text=True, check=True, timeout=SECONDS,
+
+def play(events, *options):
+    return subprocess.run(
+        [os.environ["PROGRAM"], "play", "-", *options], input="radio town\nradio camp\n" + events,
+        capture_output=True, text=True, check=True, timeout=SECONDS,
     ).stdout
+
+
+for ending, outcome in OUTCOMES.items():
+    report = play("1 06:00 send town camp\n" * MESSAGES + ending)
     assert report.count(f"  {outcome}\n") == MESSAGES, outcome
+
+# Each message has a deadline of its own, and they come in a scrambled order.
+lengths = (n * 7919 % MESSAGES + 1 for n in range(MESSAGES))
+report = play("".join(f"1 06:00 urgent town camp {m}m\n" for m in lengths) + "300 06:00 wipe camp")
+assert report.count("town dropped it at its deadline\n") == MESSAGES
+assert "Urgent: delivered 0 of 400,000. 400,000 missed.\n" in report
+
+# One is written in each minute, and the last 100 days' are still held at the end.
+times = (f"{m // 1440 + 1} {m // 60 % 24}:{m % 60:02}" for m in range(MESSAGES))
+report = play("".join(f"{at} send town camp\n" for at in times), "--expire", "100d")
+assert report.count("still held by town\n") == 144_000
+assert report.endswith("Ordinary: delivered 0 of 400,000. 256,000 missed.\n")
