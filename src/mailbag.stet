@@ -20,6 +20,7 @@ pub type Mailbag {
   written: Heap<Message> = Heap(),
 }
   claim @cargo.size <= @room
+  claim is_heap(@written.items(), is_due_sooner)
   claim every method { @room == old @room }
 
   // **Receipts.** No message is held once its receipt is known, and no receipt is forgotten.
@@ -165,12 +166,34 @@ pub fn Mailbag.add_receipts(edit self, receipts: Receipts) -> List<Message> {
 
 // Drops the messages whose deadlines have come, and returns them.
 pub fn Mailbag.drop_expired(edit self, now: Minute) -> List<Message> {
+  claim every message: Message {
+    @own().has(message) == ((old self).own().has(message) and not has_come(message.deadline, now))
+  }
+
+  claim @cargo == (old @cargo).filter(message => not has_come(message.deadline, now))
+  claim every message: Message {
+    result.has(message)
+      == (((old self).own().has(message) or (old @cargo).has(message))
+        and has_come(message.deadline, now))
+  }
+
   var dropped = @cargo.filter(message => has_come(message.deadline, now))
   @cargo.retain(message => not has_come(message.deadline, now))
   while @written.peek() is some(next) and has_come(next.deadline, now) {
+    invariant every message in @own() { (old self).own().has(message) }
+    invariant every message in (old self).own() { @own().has(message) or dropped.has(message) }
+    invariant every message in old @cargo { @cargo.has(message) or dropped.has(message) }
+    invariant every message in dropped {
+      ((old self).own().has(message) or (old @cargo).has(message))
+        and has_come(message.deadline, now)
+    }
+
     dropped.push(next)
     @written.pop(is_due_sooner)
   }
 
+  // The soonest that's left isn't due, so none is.
+  proof heap_root_is_minimum(@written.items(), is_due_sooner)
+  prove every message in @own() { not has_come(message.deadline, now) }
   dropped
 }

@@ -44,6 +44,19 @@ pub type Radio { pub readonly id: RadioId, pub readonly book: ScoreBook, pub rea
     }
   }
 
+  // **Deadlines.** Only the clock can leave a radio with a message whose deadline has come, and
+  // `drop_expired` then takes it away.
+  claim every method {
+    if (old self).is_in_time() and @book.now == old @book.now { @is_in_time() }
+  }
+
+// Whether every message that the radio holds is still before its deadline.
+spec fn Radio.is_in_time(self) -> Bool {
+  every message in @bag.own() + @bag.cargo {
+    if message.deadline is some(deadline) { @book.now < deadline }
+  }
+}
+
 pub fn Radio.new(id: RadioId, room: Size) -> Radio {
   claim result.id == id and result.bag.room == room
   claim result.bag.own().is_empty() and result.bag.cargo.is_empty() and result.book.known.is_empty()
@@ -82,7 +95,27 @@ pub fn Radio.write(edit self, take message: Message) {
 
 // Drops the messages whose deadlines have come, and returns them. This is apart from `advance_to`,
 // since a wipe comes between the two.
-pub fn Radio.drop_expired(edit self) -> List<Message> { @bag.drop_expired(@book.now) }
+pub fn Radio.drop_expired(edit self) -> List<Message> {
+  claim @is_in_time()
+
+  // Nothing is dropped early, or without being reported, and nothing is added.
+  claim every message: Message {
+    result.has(message)
+      == (((old @bag).own().has(message) or (old @bag.cargo).has(message))
+        and message.deadline is some(deadline)
+        and deadline <= @book.now)
+  }
+
+  claim every message: Message {
+    @bag.own().has(message) == ((old @bag).own().has(message) and not result.has(message))
+      and @bag.cargo.has(message) == ((old @bag.cargo).has(message) and not result.has(message))
+  }
+
+  // It makes no receipt, and changes no score.
+  claim identical(@bag.receipts, old @bag.receipts) and identical(@book, old @book)
+
+  @bag.drop_expired(@book.now)
+}
 
 pub fn Radio.hello(self) -> Hello {
   claim result.from == @id and identical(result.known, @book.known)
@@ -233,7 +266,7 @@ spec fn Radio.ranks_above(self, a: Message, b: Message) -> Bool {
 pub fn Radio.receive(edit self, transfer: Transfer) -> Arrival {
   spec id = transfer.message.id
   spec destination = transfer.message.destination
-  spec is_late = has_come(transfer.message.deadline, (old @book).now)
+  spec is_late = transfer.message.deadline is some(deadline) and deadline <= (old @book).now
 
   // A message is delivered only to its destination, only once and only before its deadline.
   claim (result is :delivered)
@@ -260,6 +293,8 @@ pub fn Radio.receive(edit self, transfer: Transfer) -> Arrival {
       and @bag.cargo.last() is some(kept)
       and kept.id == id
       and kept.destination == destination
+      and kept.is_urgent == transfer.message.is_urgent
+      and kept.deadline == transfer.message.deadline
       and kept.path == transfer.message.path + [hop]
   }
 
@@ -299,6 +334,18 @@ pub fn Radio.receive(edit self, transfer: Transfer) -> Arrival {
   claim if result is :carried(_, some(evicted)) {
     @ranks_above(transfer.message, evicted)
       and every held in old @bag.cargo { not @ranks_above(evicted, held) }
+  }
+
+  // **Urgent mail** never makes way for ordinary mail, and is never turned away for want of room
+  // that ordinary mail is taking.
+  claim if result is :carried(_, some(evicted)) and evicted.is_urgent { transfer.message.is_urgent }
+  claim if result is :refused
+      and transfer.message.is_urgent
+      and (old @bag.cargo).any(held => not held.is_urgent) {
+    @book.carrier_score(destination) <= transfer.giver_score
+      or (old @bag).holds(id)
+      or has_receipt(old @bag.receipts, id)
+      or is_late
   }
 
   // What the radio could deliver right now is evicted only if it's ordinary, for urgent mail.
