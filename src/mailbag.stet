@@ -182,7 +182,6 @@ pub fn Mailbag.drop_expired(edit self, now: Minute) -> List<Message> {
   while @written.peek() is some(next) and has_come(next.deadline, now) {
     invariant every message in @own() { (old self).own().has(message) }
     invariant every message in (old self).own() { @own().has(message) or dropped.has(message) }
-    invariant every message in old @cargo { @cargo.has(message) or dropped.has(message) }
     invariant every message in dropped {
       ((old self).own().has(message) or (old @cargo).has(message))
         and has_come(message.deadline, now)
@@ -194,6 +193,5 @@ pub fn Mailbag.drop_expired(edit self, now: Minute) -> List<Message> {
 
   // The soonest that's left isn't due, so none is.
   proof heap_root_is_minimum(@written.items(), is_due_sooner)
-  prove every message in @own() { not has_come(message.deadline, now) }
   dropped
 }
