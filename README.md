@@ -11,8 +11,9 @@ Build it with `stet release -o out/meets`, and then:
 
 `sample` makes up a season for two trucks, four packs, two camps and a town, of up to 3,650 days.
 `play --scores` adds a table of the final scores, and `play --seed N` changes which packets a lossy
-link loses. It exits with 1 for a mistake in the season, with 2 for a wrong option or a file that
-can't be read, and with 3 if the output can't be written.
+link loses. `play --expire 2d` gives every ordinary message a deadline, that long after it's written.
+It exits with 1 for a mistake in the season, with 2 for a wrong option or a file that can't be read,
+and with 3 if the output can't be written.
 
     Message 2, town to camp: Seedlings arrive on Friday
       Delivered in 17h 0m by town > truck > camp
@@ -27,6 +28,16 @@ A number in parentheses is that radio's score for the message's destination at t
 high. A `delivered it` line and the `--scores` table always show learned scores. A star marks the
 steps of the copy that arrived first.
 
+    Message 3, town to pack, urgent, due before day 3 16:00: Bear on the east block
+      Missed its deadline
+        day 1 16:00  written on town
+        day 3 16:00  town dropped it at its deadline
+
+If any message has a deadline, the totals are followed by a line for each kind:
+
+    Urgent: delivered 1 of 2, with a median wait of 2h 0m. 1 missed.
+    Ordinary: delivered 0 of 0. 0 missed.
+
 ## A season
 
     # Declare each radio before it's used. By default it has room for 20 of other radios' messages.
@@ -37,6 +48,7 @@ steps of the copy that arrived first.
     # Events begin with a day and a time, and can be in any order. A length is like 20m, 3h or 2d.
     1 09:00 meet truck camp 30m
     1 16:00 send town camp Seedlings arrive on Friday
+    1 17:00 urgent town camp 2d Bear on the east block
     2 06:00 meet town truck 20m loss 30%
     2 08:00 off truck 3h
     2 12:00 meet truck camp 1h
@@ -45,6 +57,10 @@ steps of the copy that arrived first.
 `loss` is the chance that each packet is lost. A `meet` with `loss 100%` is no link at all, though
 the season lasts until it ends. A radio that's `off` has no links but keeps its memory, and `wipe`
 erases its messages, receipts and scores.
+
+An `urgent` message has a deadline, the given length after it's written. One from `send` is
+*ordinary*, and has none without `--expire`. Either length is from 1m to 3660d. A deadline doesn't
+lengthen the season, so one that falls after the season's end never comes.
 
 An event has to begin by day 3660, and a `meet` or an `off` has to be over by the midnight that ends
 that day. There's no limit on radios, messages or meetings.
@@ -64,9 +80,13 @@ It keeps a score from 0 to 10,000 for reaching each other radio. All arithmetic 
   are.
 - **Copying.** It delivers what's addressed to the radios that it hears. Then it copies other
   messages to any linked radio that has a strictly better score for their destination, and keeps its
-  own copy.
-- **Evicting.** When it's full, it takes a message only in place of one with a lower score, and
-  evicts the lowest. Messages that were written on it take no room and are never evicted.
+  own copy. Urgency doesn't change who is offered one.
+- **Evicting.** It ranks every urgent message above every ordinary one, and by score within a kind.
+  When it's full, it takes a message only in place of one that ranks lower, and evicts the lowest.
+  Messages that were written on it take no room and are never evicted.
+- **Deadlines.** In the minute of a message's deadline, after any wipe and before any traffic, it
+  drops the message, even if it's off or the message is its own. That's no eviction, and makes no
+  receipt.
 - **Receipts** start at the destination and spread at every meeting. A radio that has one drops that
   message and refuses it from then on.
 
@@ -80,24 +100,30 @@ copying or evicting, a score is 10,000 in range and the learned one otherwise.
 - What it tells other radios is true: its name, its scores, its receipts and which messages it holds.
   What it offers or delivers is a message that it holds, unchanged, under its own name and score.
   The scores that it lends are the learned ones.
-- It sends a message only to its destination or to a carrier that reports a strictly better score,
-  and offers such a carrier every message that it doesn't report having. It carries a copy only if
-  its own score beats the giver's, and adds the time, both names and both scores to the copy's path.
+- It sends a message, however urgent, only to its destination or to a carrier that reports a strictly
+  better score, and offers such a carrier every message that it doesn't report having. It carries a
+  copy only if its own score beats the giver's. It adds the time, both names and both scores to the
+  copy's path, and keeps its urgency and deadline.
 - It takes delivery only of its own mail, and of each message at most once.
 - It never holds, offers or takes a message whose receipt it knows. It never forgets a receipt, and
   has one only by taking delivery or by being told.
-- It keeps a message that was written on it until it has the receipt. It loses one that it carries
-  only to a receipt or an eviction.
+- It keeps a message that was written on it until it has the receipt or the deadline has come. It
+  loses one that it carries only to a receipt, an eviction or the deadline.
+- It takes neither a copy nor delivery of a message at or after its deadline. When it's told to check
+  its deadlines, it drops exactly the messages whose deadlines have come, and changes no receipt or
+  score. It then holds no overdue message for the rest of that minute.
 - It never carries more than its room, which never changes. It evicts only when it's full. What it
-  evicts has the lowest score of all that it carries, and a lower one than the newcomer.
+  evicts ranks lowest of all that it carries, and lower than the newcomer.
+- It never evicts an urgent message for an ordinary one, nor refuses it room while carrying an
+  ordinary one.
 - It counts a meeting at the first greeting that it hears over a live link that's new, or back from a
   break of more than ten minutes, and at no other. That holds for any number of breaks, with any
   traffic from other radios in between. Through shorter breaks the score doesn't fade, and rises only
   if a third radio lends a better one. It never counts two meetings with one radio within ten
   minutes.
 - It's in range of a radio exactly while their link is up and it has counted their present meeting.
-  It then neither offers a carrier nor evicts a message for that radio. No learned score reaches
-  10,000, and none changes when a link comes or goes.
+  It then offers no carrier a message for that radio, and evicts one only if it's ordinary and the
+  newcomer is urgent. No learned score reaches 10,000, and none changes when a link comes or goes.
 - Raising, borrowing and fading stay within 0 to 10,000. It raises and borrows by exactly the amounts
   above, from learned scores alone, and a borrowed score is below its lender's. Time alone never
   raises a score, and once a meeting is over, each hour takes at least a point until none is left.
@@ -106,20 +132,24 @@ Two things are proved outside a radio. The network's test for a lost packet neve
 and always does at 100%, and a loss marks the link for the next minute. The median of a list of
 waits is its middle one.
 
-The proofs stop there. That the network tells each radio of its links at the right time, carries
-packets unchanged, acts on that mark and records what happened is only tested. So are making a copy in
-the minute that it becomes due, collecting the waits and printing the report, including its paths.
+The proofs stop there. That the network tells each radio of its links and has it check its deadlines
+at the right time, carries packets unchanged, acts on that mark and records what happened is only
+tested. So are working out a deadline, the order of a minute's copies, making a copy in the minute
+that it becomes due, collecting the waits and printing the report, including its paths.
 
 ## What's only tested
-- **The exact rate of fading, and the whole report.** On random seasons of up to four days, with outages, wipes
-  and contacts that lose all packets or none, the report has to match that of a separate
-  minute-by-minute model, character for character.
+- **The exact rate of fading, and the whole report.** On random seasons of up to four days, with
+  outages, wipes and contacts that lose all packets or none, and with or without urgent messages and
+  deadlines, the report has to match that of a separate minute-by-minute model, character for
+  character.
 - **The rules under partial loss,** where there's no single right report. On random seasons, tests
   look at every radio in every minute. A copy moves only over a live link from a radio that has it, a
   known receipt blocks it, a flicker counts once, a radio stays within its room and keeps its own
   messages, a link is tried until it has nothing left to carry, a copy that's due over a link with no
   loss is made in that minute, and the recorded paths, scores and holders are the real ones. Taking
-  out the contacts that lose everything changes nothing but when the season ends.
+  out the contacts that lose everything changes nothing but when the season ends. Nothing is held,
+  copied or delivered from its deadline on, or dropped for it sooner, and a deadline that never comes
+  changes nothing that happens.
 - **The rate of loss.** Over 2,000 meetings at each of eight rates, each kind of packet has to get
   through as often as it should, to within four standard deviations. Eleven seeds each have to give
   their own report, and repeat it.
@@ -127,8 +157,8 @@ the minute that it becomes due, collecting the waits and printing the report, in
   seasons of 3,650 days.
 - **A large season.** A script plays 120 days of 51 radios and 6,000 messages, which takes a few
   seconds. It checks the printed paths, waits, holders and totals against the printed steps. Another
-  gives the report of 400,000 messages a time limit.
+  gives the report of 400,000 messages a time limit, even when each has a deadline of its own.
 
 ## What's checked at run time
-The program would stop if a radio's clock went back, or if a message were written on a radio that
-already had its receipt.
+The program would stop if a radio's clock went back, or if a newly written message were already
+overdue, had a path, or had a receipt on its radio.
