@@ -1,7 +1,13 @@
 # Notes
 
 ## Open questions about the spec
-None.
+- **Should a share shut out an urgent message?** The ticket for shares says that a radio at its share
+  refuses any further copy, even if it carries something that ranks lower. It doesn't mention urgent
+  messages, and rule 11 says that one is never refused room while an ordinary one is carried. Rule 11
+  is kept: while a radio carries an ordinary message, for any destination, it takes an urgent one as
+  if it had no share. So urgent mail can put a destination over its share, and can evict another
+  destination's ordinary mail from a full radio. A radio that carries only urgent messages does hold
+  them to the share. If the share should always win, rule 11 needs that exception.
 
 ## Rules that must always hold
 1. However urgent, my message is copied only to its destination, or to a carrier whose score for that
@@ -21,9 +27,14 @@ None.
 10. No message is held, copied or delivered at or after its deadline, and none is dropped for its
     deadline before then.
 11. A radio never evicts an urgent message for an ordinary one, nor refuses it room while carrying an
-    ordinary one.
+    ordinary one, whatever its share.
 12. A season with no `urgent` line, played without `--expire`, gives the report that it gave before
     there were deadlines, for every seed.
+13. A radio that carries its share for a destination refuses any further copy for it, and evicts
+    nothing, except where rule 11 makes it take an urgent one.
+14. A share never stops me writing a message on my radio, or taking delivery of mail that's addressed
+    to it.
+15. A season with no `share` gives the report that it gave before there were shares, for every seed.
 
 ## Other rules
 - A break is timed from the latest drop, so a link that flickers all night is one meeting, and its
@@ -45,6 +56,12 @@ None.
   that only ties is refused, and refusals aren't reported.
 - Urgency doesn't change the order in which a minute's copies arrive, so an ordinary copy may be
   taken and evicted in one minute.
+- A minute's first copies to arrive get a share's places. When a delivery, a receipt or a deadline
+  frees one, a copy that's waiting for it is made in that minute.
+- An urgent message that's taken over the share counts toward it, so a place is free only once the
+  destination is below its share again.
+- An urgent copy that a share has refused is taken in the minute after the radio takes an ordinary
+  one, if it's still on offer.
 - Receipts never expire, and nor does a message that has no deadline.
 - A season ends when its last event does. A deadline in that very minute takes effect, and a later
   one never comes, even if it's past day 3660.
@@ -55,7 +72,8 @@ None.
 - Messages are numbered in the order that they're sent, and within a minute in the file's order.
 - A message can be written on a radio that's off. It waits there, and the radio's scores still fade.
 - A wipe comes first in its minute. To a linked radio it's a flicker, but the wiped one counts a new
-  meeting. If its own message comes back to it, it carries that like anyone else's.
+  meeting. If its own message comes back to it, it carries that like anyone else's, so it takes
+  room and counts toward the share.
 - The median wait is of the delivered messages, and of an even number it's the shorter middle one.
 - A wiped destination may take a message again. The report lists that, and counts only the first.
 - Radios that are linked at once greet each other in the order that they were declared.
