@@ -10,8 +10,12 @@ pub type Receipts = BitSet
 
 pub fn has_receipt(receipts: Receipts, id: MessageId) -> Bool { receipts.has(Int(id)) }
 
+// How many messages a radio will carry for any one destination.
+pub type Share = Size where it >= 1
+
 pub type Mailbag {
   pub readonly room: Size,
+  pub readonly share: Share?,
   pub readonly cargo: List<Message> = [],  // These are other radios', in the order they came.
   pub readonly receipts: Receipts = BitSet.new(),
 
@@ -42,7 +46,7 @@ pub type Mailbag {
 
 pub type Stowing = stowed | replaced(evicted: Message) | refused
 
-pub fn Mailbag.new(room: Size) -> Mailbag { Mailbag { room } }
+pub fn Mailbag.new(room: Size, share: Share? = none) -> Mailbag { Mailbag { room, share } }
 
 fn is_due_sooner(a: Message, b: Message) -> Bool {
   a.deadline is some(at) and not has_come(b.deadline, at)
@@ -98,7 +102,15 @@ pub spec fn outranks(a: Message, b: Message, score_of: pure fn(RadioId) -> Score
   score_of(a.destination) > score_of(b.destination)
 }
 
-// Takes another radio's message. If there's no room, their ranks decide which message is left out.
+// A share gives way to the rule that urgent mail is never refused while ordinary mail is carried.
+fn Mailbag.is_shut_out(self, message: Message) -> Bool {
+  share = @share else return false
+  if message.is_urgent and @cargo.any(held => not held.is_urgent) { return false }
+  @cargo.count(held => held.destination == message.destination) >= share
+}
+
+// Takes another radio's message, unless its destination has had its share. If there's no room,
+// their ranks decide which message is left out.
 pub fn Mailbag.stow(
   edit self,
   take message: Message,
@@ -135,6 +147,7 @@ pub fn Mailbag.stow(
   }
 
   if @holds(message.id) or has_receipt(@receipts, message.id) { return :refused }
+  if @is_shut_out(message) { return :refused }
   if @cargo.size < @room {
     @cargo.push(message)
     return :stowed

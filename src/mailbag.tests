@@ -84,3 +84,46 @@ test "own messages are dropped by deadline, and the rest are offered in the orde
     == written.filter(held => held.deadline is some(at) and at <= now)
   expect bag.select(_ => true) == written.filter(held => (held.deadline else 256) > now)
 }
+
+test "a destination that has its share is refused, even with room to spare or a lower rank to evict" {
+  var bag = Mailbag(3, share: 2)
+  expect bag.stow(message(0, near), score) == :stowed
+  expect bag.stow(message(1, near), score) == :stowed
+  expect bag.stow(message(2, near), score) == :refused
+  expect bag.stow(message(3, far), score) == :stowed
+  expect bag.stow(message(4, near), score) == :refused
+  expect bag.cargo == [message(0, near), message(1, near), message(3, far)]
+}
+
+test "a destination that's below its share evicts as usual" {
+  var bag = Mailbag(2, share: 2)
+  expect bag.stow(message(0, far), score) == :stowed
+  expect bag.stow(message(1, far), score) == :stowed
+  expect bag.stow(message(2, near), score) == :replaced(message(0, far))
+}
+
+test "a radio's own messages neither count toward its share nor are stopped by it" {
+  var bag = Mailbag(3, share: 1)
+  bag.write(message(0, far))
+  expect bag.stow(message(1, far), score) == :stowed
+  bag.write(message(2, far))
+  expect bag.held_ids().size == 3
+}
+
+test "a share doesn't refuse an urgent message while any ordinary one is carried" {
+  var bag = Mailbag(3, share: 1)
+  expect bag.stow(message(0, each(far, near)), score) == :stowed
+  expect bag.stow(urgent(1, far), score) == :stowed
+  expect bag.stow(urgent(2, far), score) == :stowed
+  expect bag.stow(urgent(3, far), score) is :replaced(evicted) and evicted.id == MessageId(0)
+}
+
+test "urgent messages count toward a share, and are held to it if no ordinary one is carried" {
+  var bag = Mailbag(2, share: 1)
+  bag.write(message(0, far))
+  expect bag.stow(urgent(1, near), score) == :stowed
+  expect bag.stow(message(2, near), score) == :refused
+  expect bag.stow(urgent(3, near), score) == :refused
+  expect bag.stow(urgent(4, far), score) == :stowed
+  expect bag.stow(urgent(5, near), score) == :refused
+}

@@ -8,7 +8,7 @@
 part flicker
 
 import bitset { BitSet }
-import ./mailbag { Mailbag, Receipts, has_receipt }
+import ./mailbag { Mailbag, Receipts, Share, has_receipt }
 import ./messages { Hop, Message, MessageId, has_come }
 import ./minutes { Minute }
 import ./score_book { RadioId, ScoreBook, Scores, score_for }
@@ -57,12 +57,12 @@ spec fn Radio.is_in_time(self) -> Bool {
   }
 }
 
-pub fn Radio.new(id: RadioId, room: Size) -> Radio {
+pub fn Radio.new(id: RadioId, room: Size, share: Share? = none) -> Radio {
   claim result.id == id and result.bag.room == room
   claim result.bag.own().is_empty() and result.bag.cargo.is_empty() and result.book.known.is_empty()
   claim every message: MessageId { not has_receipt(result.bag.receipts, message) }
 
-  Radio { id, book: ScoreBook(id), bag: Mailbag(room) }
+  Radio { id, book: ScoreBook(id), bag: Mailbag(room, share) }
 }
 
 // src/flicker.stet proves that these three and `hear` count a flickering link as one meeting.
