@@ -28,7 +28,9 @@ pub type Network {
 
 pub fn Network.new(setups: [RadioSetup], seed: Int) -> Network {
   Network {
-    radios: List.filled_by(setups.size, index => Radio(RadioId(index), setups[index].room)),
+    radios: List.filled_by(setups.size, index => {
+      Radio(RadioId(index), setups[index].room, setups[index].share)
+    }),
     rng: random.new(seed),
     news_until: List.filled(setups.size, Minute(0)),
   }
@@ -152,7 +154,7 @@ pub fn Network.wipe(edit self, id: RadioId) {
   @set_links(@links.filter(link => not link.pair.has(id)))
   for message in @radio(id).bag.held_ids() { @journal.record(@now, message, :wiped(id)) }
 
-  var blank = Radio(id, @radio(id).bag.room)
+  var blank = Radio(id, @radio(id).bag.room, @radio(id).bag.share)
   blank.advance_to(@now)
   @radios[Int(id)] = blank
 }

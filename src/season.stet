@@ -1,4 +1,5 @@
 // Reads a season file, which lists the radios and what happens to them. README.md has the format.
+import ./mailbag { Share }
 import ./minutes { Minute }
 import ./score_book { RadioId }
 
@@ -6,7 +7,7 @@ const default_room = 20
 const last_day = 3660
 const longest_lifetime = 3660 * minutes.per_day
 
-pub data RadioSetup { name: Text, room: Size }
+pub data RadioSetup { name: Text, room: Size = default_room, share: Share? = none }
 
 // Two different radios, in the order that they were declared.
 pub data Pair { first: RadioId, second: RadioId } where first < second
@@ -113,12 +114,15 @@ fn Parser.add_line(edit self, line: Str) {
 
 fn Parser.add_radio(edit self, words: [Str]) {
   setup = match words {
-    [name] => RadioSetup { name, room: default_room }
-    [name, "room", count] => RadioSetup {
+    [name] => RadioSetup { name }
+    [name, "room", room] => RadioSetup { name, room: parse_room(room) }
+    [name, "share", share] => RadioSetup { name, share: parse_share(share) }
+    [name, "room", room, "share", share] => RadioSetup {
       name,
-      room: parse_room(count) else fail expected("a number of messages after room"),
+      room: parse_room(room),
+      share: parse_share(share),
     }
-    else => fail expected("radio NAME [room COUNT]")
+    else => fail expected("radio NAME [room COUNT] [share COUNT]")
   }
 
   if @ids.has(setup.name) {
@@ -129,7 +133,16 @@ fn Parser.add_radio(edit self, words: [Str]) {
   @season.radios.push(setup)
 }
 
-fn parse_room(word: Str) -> Size? { Size.of(try word.parse_digits(10)) }
+fn parse_count(word: Str) -> Size? { Size.of(try word.parse_digits(10)) }
+
+fn parse_room(word: Str) -> Size {
+  parse_count(word) else fail expected("a number of messages after room")
+}
+
+fn parse_share(word: Str) -> Share {
+  if parse_count(word) is some(count) and count >= 1 { return count }
+  fail expected("a number of messages after share, and at least 1")
+}
 
 fn parse_percent(word: Str) -> Percent? {
   digits = try word.strip_suffix("%")

@@ -64,7 +64,7 @@ test "a comment may hold any character but a line end, so it never hides the nex
 
 test problem_with {
   "radio a"                               => "radio a is already declared"
-  "radio c d"                             => "expected radio NAME [room COUNT]"
+  "radio c d"                             => "expected radio NAME [room COUNT] [share COUNT]"
   "radio c room -1"                       => "expected a number of messages after room"
   "hello"                                 => "expected radio NAME, or DAY HH:MM and what happens"
   "1 25:00 meet a b 5m"                   => "expected a day and a time, as in 1 06:30"
@@ -103,6 +103,31 @@ test "an event may last until the midnight that ends day 3660, and not a minute 
 
   expect problem_with(latest) == "nothing"
   expect problem_with(too_late) == "a season has to end by day 3660"
+}
+
+fn room_and_share(line: Str) -> (Int, Int?) {
+  setup = parse(line).radios[0]
+  (setup.room, setup.share)
+}
+
+test room_and_share {
+  "radio a"                 => (20, none)
+  "radio a room 8"          => (8, none)
+  "radio a share 5"         => (20, 5)
+  "radio a room 8 share 6"  => (8, 6)
+  "radio a room 0 share 01" => (0, 1)
+  "radio share share 30"    => (20, 30)
+}
+
+test "a share comes once, after any room" {
+  words = each("share", "share 2 room 4", "share 2 share 2", "room share 2", "room 4 share 2 3")
+  expect problem_with("radio c {words}") == "expected radio NAME [room COUNT] [share COUNT]"
+}
+
+test "a share is written like a room, but is at least 1" {
+  count = each("0", "00", "-1", "+1", "1.5", "50%", "two", "99999999999999999999")
+  expect problem_with("radio c {each("", "room 4")} share {count}")
+    == "expected a number of messages after share, and at least 1"
 }
 
 fn lifetime_minutes(word: Str) -> Int? { Lifetime.read(word)?.length }
