@@ -57,6 +57,18 @@ pub fn Mailbag.own(self) -> [Message] { @written.unordered() }
 
 pub fn Mailbag.is_full(self) -> Bool { @cargo.size == @room }
 
+// Returns the destinations for which the radio carries at least its share.
+pub fn Mailbag.filled_shares(self) -> Set<RadioId> {
+  share = @share else return Set()
+  var counts = Map<RadioId, Int>(), filled = Set<RadioId>()
+  for message in @cargo { counts.increment(message.destination) }
+  for destination, count in counts {
+    if count >= share { filled.add(destination) }
+  }
+
+  filled
+}
+
 pub fn Mailbag.holds(self, id: MessageId) -> Bool {
   claim result == any message in @own() + @cargo { message.id == id }
 

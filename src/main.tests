@@ -996,3 +996,35 @@ test "a share that ordinary mail has filled doesn't shut out an urgent message" 
     Ordinary: delivered 0 of 2. 0 missed.
     """)
 }
+
+test "a place that a deadline frees is taken in that minute" with scenarios {
+  input = """
+    radio town
+    radio truck room 5 share 1
+    radio camp
+    1 09:00 meet truck camp 5m
+    1 10:00 meet town truck 2h
+    1 10:20 send town camp Old tally
+    1 10:50 send town camp New tally
+    """
+
+  expect_output("play - --expire 1h", input, """
+    Message 1, town to camp, due before day 1 11:20: Old tally
+      Missed its deadline
+        day 1 10:20  written on town
+        day 1 10:20  town (445) copied it to truck (2970)
+        day 1 11:20  town dropped it at its deadline
+        day 1 11:20  truck dropped it at its deadline
+
+    Message 2, town to camp, due before day 1 11:50: New tally
+      Missed its deadline
+        day 1 10:50  written on town
+        day 1 11:20  town (441) copied it to truck (2940)
+        day 1 11:50  town dropped it at its deadline
+        day 1 11:50  truck dropped it at its deadline
+
+    Delivered 0 of 2 messages. 2 handoffs to carriers, 0 evictions.
+    Urgent: delivered 0 of 0. 0 missed.
+    Ordinary: delivered 0 of 2. 2 missed.
+    """)
+}

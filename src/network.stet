@@ -125,26 +125,43 @@ fn is_sooner(a: Minute, b: Minute) -> Bool { a < b }
 
 pub fn Network.next_deadline(self) -> Minute? { @deadlines.peek() }
 
+// What a deadline has freed on a radio: room in a full bag, or places in some destinations' shares.
+type Freed = room | places(Set<RadioId>)
+
+fn Freed.suits(self, message: Message) -> Bool {
+  match self {
+    :room => true
+    :places(destinations) => destinations.has(message.destination)
+  }
+}
+
 // Has every radio drop the messages whose deadline is this minute.
 pub fn Network.drop_expired(edit self) {
   if @next_deadline() != @now { return }
   while @next_deadline() == @now { @deadlines.pop(is_sooner) }
 
-  var freed = Set<RadioId>()
+  var freed = Map<RadioId, Freed>()
   for edit radio in @radios {
     was_full = radio.bag.is_full()
+    filled = radio.bag.filled_shares()
     for message in radio.drop_expired() {
       @journal.record(@now, message.id, :dropped_at_deadline(radio.id))
     }
 
-    if was_full and not radio.bag.is_full() { freed.add(radio.id) }
+    if was_full and not radio.bag.is_full() {
+      freed[radio.id] = :room
+    } else if not filled.is_empty() {
+      places = filled.difference(radio.bag.filled_shares())
+      if not places.is_empty() { freed[radio.id] = :places(places) }
+    }
   }
 
   // As in `mark_crossings`, freed room is news only if there's mail that's waiting for it.
   for link in copy @links {
     for (id, peer) in link.pair.directions() {
-      if not freed.has(id) { continue }
-      if not @radio(peer).offers(@radio(id).summary()).is_empty() { @mark_news(id) }
+      space = freed.get(id) else continue
+      offers = @radio(peer).offers(@radio(id).summary())
+      if offers.any(offer => space.suits(offer.message)) { @mark_news(id) }
     }
   }
 }

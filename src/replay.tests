@@ -272,3 +272,32 @@ test "a drop that makes no copy due doesn't change which packets are lost" (seed
   expect dropped.held_counts() == [0, 0, 0, 0] and kept.held_counts() == [1, 1, 0, 0]
   expect dropped.radios.map(radio => radio.book.known) == kept.radios.map(radio => radio.book.known)
 }
+
+test "a place that a receipt frees is taken in that minute, in a quiet meeting" {
+  stories = played([
+    "radio mast share 1",
+    "1 05:00 meet mast camp 5m",
+    "1 06:00 send pack camp",
+    "1 06:00 meet pack mast 1m",
+    "1 06:05 meet pack camp 1m",
+    "1 06:10 send town camp",
+    "1 06:10 meet town mast 3h",
+    "1 06:40 meet pack mast 1m",
+  ]).journal.stories
+
+  expect stories[1].entries[0] is Entry { at, happening: :copied(_) } and at == 6 * 60 + 40
+}
+
+test "a freed place that no copy waits for doesn't change which packets are lost" (seed: Int) {
+  lines = [
+    "1 05:00 meet mast camp 5m",
+    "1 05:30 send town camp",
+    "1 05:30 meet town mast 1m",
+    "1 06:00 meet town mast 45m loss 20%",
+    List.filled_by(12, hour => "1 {hour + 8}:00 meet town pack 1m loss 50%").join("\n"),
+  ].join("\n")
+
+  limited = played(["radio mast share 1", lines], seed, "1h")
+  unlimited = played(["radio mast", lines], seed, "1h")
+  expect limited.journal == unlimited.journal
+}
