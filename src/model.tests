@@ -98,10 +98,14 @@ fn Model.rank(self, radio: Int, item: Item) -> Int {
   @nodes[radio].worth(item.to) + (if @tales[item.id].is_urgent { 1_000_000 } else { 0 })
 }
 
-fn Model.offer(edit self, giver: Int, taker: Int, item: Item, room: Int) {
+fn Model.offer(edit self, giver: Int, taker: Int, item: Item, world: World) {
   if @nodes[taker].items.any(held => held.id == item.id) { return }
   cargo = @nodes[taker].items.filter(held => not held.is_own)
-  if cargo.size == room {
+  has_its_share = world.shares.get(taker) is some(share)
+    and cargo.filter(held => held.to == item.to).size >= share
+  has_priority = @tales[item.id].is_urgent and not cargo.all(held => @tales[held.id].is_urgent)
+  if has_its_share and not has_priority { return }
+  if cargo.size == world.rooms[taker] {
     loser = cargo.sorted_by(held => @rank(taker, held)).first() else return
     if @rank(taker, loser) >= @rank(taker, item) { return }
     kind = if @tales[item.id].is_urgent { "urgent " } else { "" }
@@ -181,7 +185,7 @@ fn Model.play_minute(edit self, world: World) {
       is_better = before[taker].worth(item.to) > before[giver].worth(item.to)
       is_known =
         before[taker].receipts.has(item.id) or before[taker].items.any(held => held.id == item.id)
-      if is_better and not is_known { @offer(giver, taker, item, world.rooms[taker]) }
+      if is_better and not is_known { @offer(giver, taker, item, world) }
     }
   }
 
@@ -307,4 +311,14 @@ test "with urgent messages and deadlines, the whole report is the model's" (seed
   )
 
   expect_the_models_report(world.with_deadlines(seed), seed)
+}
+
+test "with shares, the whole report is the model's" (seed: Int) {
+  set_time_limit(120s)
+  world = each(
+    worlds.flickering_world(seed, all_or_nothing),
+    random_world(seed, all_or_nothing, :busy),
+  ).with_shares(seed)
+
+  expect_the_models_report(each(world, world.with_deadlines(seed)), seed)
 }

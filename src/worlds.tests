@@ -14,7 +14,13 @@ pub table Pace | spacing: Int {
 
 pub type Kind = meet(loss: Int) | send | urgent | off | wipe
 pub data Plan { at: Int, kind: Kind, a: Int, b: Int, length: Int }
-pub data World { rooms: List<Int>, plans: List<Plan>, expire: Int? = none }
+
+pub data World {
+  rooms: List<Int>,
+  plans: List<Plan>,
+  expire: Int? = none,
+  shares: Map<Int, Int> = Map(),  // These are by radio, for those that have one.
+}
 
 pub fn random_world(seed: Int, losses: [Int], pace: Pace) -> World {
   var rng = random.new(seed), plans = List<Plan>()
@@ -70,11 +76,18 @@ pub fn World.with_deadlines(self, seed: Int) -> World {
     }
   }
 
-  World {
-    rooms: @rooms,
-    plans,
-    expire: if rng.chance(0.7) { rng.between(1, @end()) } else { none },
+  World { ..self, plans, expire: if rng.chance(0.7) { rng.between(1, @end()) } else { none } }
+}
+
+// Returns the world with more room, and with a share on most radios that's usually less than that.
+pub fn World.with_shares(self, seed: Int) -> World {
+  var rng = random.new(seed ^ 1), world = self
+  for radio in 0..radio_count {
+    world.rooms[radio] += rng.below(4)
+    if rng.chance(0.8) { world.shares[radio] = rng.between(1, 2) }
   }
+
+  world
 }
 
 pub fn World.parsed(self) -> Season {
@@ -88,7 +101,11 @@ pub fn World.deadline(self, plan: Plan) -> Int? {
 
 pub fn World.text(self) -> Text {
   var text = ""
-  for radio, room in @rooms { text.add("radio r{radio} room {room}\n") }
+  for radio, room in @rooms {
+    share = if @shares.get(radio) is some(count) { " share {count}" } else { "" }
+    text.add("radio r{radio} room {room}{share}\n")
+  }
+
   for plan in @plans {
     action = match plan.kind {
       :meet(loss) => "meet r{plan.a} r{plan.b} {plan.length}m loss {loss}%"
