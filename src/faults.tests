@@ -8,15 +8,17 @@ import ./score_book { RadioId }
 import ./season
 import ./worlds { World, radio_count, random_world }
 
-// Runs the test on the world as it is, and again with urgent messages and deadlines.
-fn with_and_without_deadlines(world: World, seed: Int) -> World {
-  each(world, world.with_deadlines(seed))
+// Runs the test on the world as it is, and again with urgent messages and deadlines, with shares,
+// and with both.
+fn each_variation(world: World, seed: Int) -> World {
+  varied = each(world, world.with_deadlines(seed))
+  each(varied, varied.with_shares(seed))
 }
 
 // With random losses there's no single right answer, so this checks that the journal could be true.
 test "under every fault, a copy moves only over a live link from a radio that has it" (seed: Int) {
   set_time_limit(120s)
-  world = with_and_without_deadlines(random_world(seed, [0, 30, 60, 90], :busy), seed)
+  world = each_variation(random_world(seed, [0, 30, 60, 90], :busy), seed)
   network = replay.play(world.parsed(), seed)
   for story in network.journal.stories {
     // The handoffs that brought each radio its copy.
@@ -74,7 +76,7 @@ data Film { world: World, frames: List<Frame>, journal: Journal }
 
 fn filmed(seed: Int) -> Film {
   world = random_world(seed, [0, 30, 60, 90, 100], :busy)
-  film_of(with_and_without_deadlines(world, seed), seed)
+  film_of(each_variation(world, seed), seed)
 }
 
 fn film_of(world: World, seed: Int) -> Film {
@@ -111,8 +113,19 @@ fn Film.rank(self, radio: RadioId, now: Int, message: Message) -> (Bool, Int) {
   (@journal.stories[Int(message.id)].letter.is_urgent, @worth(radio, now, message.destination))
 }
 
-// Expects a radio to be full of messages that rank at least as high as this one.
+// Whether the radio's share is a reason to have refused this message. An ordinary one that came in
+// this minute may have come after the refusal.
+fn Film.is_over_share(self, radio: Radio, now: Int, message: Message) -> Bool {
+  share = @world.shares.get(Int(radio.id)) else return false
+  cargo = radio.bag.cargo
+  cargo.count(held => held.destination == message.destination) >= share
+    and (not message.is_urgent or cargo.all(held => held.is_urgent or held.path.last()?.at == now))
+}
+
+// Expects a radio to have its share for this message's destination, or else to be full of messages
+// that rank at least as high as this one.
 fn Film.expect_no_room(self, radio: Radio, now: Int, message: Message) {
+  if @is_over_share(radio, now, message) { return }
   expect radio.bag.cargo.size == @world.rooms[Int(radio.id)]
   expect radio.bag.cargo.all(held => @rank(radio.id, now, held) >= @rank(radio.id, now, message))
 }
@@ -304,7 +317,7 @@ test "under every fault, a contact that loses everything changes nothing but the
 test "under every fault, a copy that's due over a sound link is made in that minute" (seed: Int) {
   set_time_limit(120s)
   world = worlds.flickering_world(seed, [0, 0, 0, 30, 60, 100])
-  film = film_of(with_and_without_deadlines(world, seed), seed)
+  film = film_of(each_variation(world, seed), seed)
   for now in 1..film.frames.size {
     for (a, b) in directions().filter(((a, b)) => film.world.link(a, b, now) == 0) {
       before = film.frames[now - 1].radios[a].bag
@@ -348,5 +361,36 @@ test "under every fault, a deadline that never comes changes nothing that happen
   expected = replay.play(world.parsed(), seed)
   expect played.journal.stories.map(story => story.entries)
     == expected.journal.stories.map(story => story.entries)
+  expect played.radios.map(radio => radio.book) == expected.radios.map(radio => radio.book)
+}
+
+test "under every fault, only urgent mail puts a destination over its share" (seed: Int) {
+  set_time_limit(120s)
+  world = random_world(seed, [0, 30, 60, 90, 100], :busy).with_shares(seed)
+  film = film_of(each(world, world.with_deadlines(seed)), seed)
+  for now in film.played_minutes() {
+    for index, share in world.shares {
+      // The cargo is in the order that it came.
+      cargo = film.frames[now].radios[index].bag.cargo
+      for at, message in cargo {
+        ahead = cargo[..at].count(held => held.destination == message.destination)
+        expect ahead < share or message.is_urgent
+      }
+    }
+  }
+}
+
+test "under every fault, a share that's no less than the room changes nothing" (seed: Int) {
+  set_time_limit(120s)
+  world = each(
+    random_world(seed, [0, 30, 60, 90, 100], :busy),
+    worlds.flickering_world(seed, [0, 30, 60]),
+  ).with_deadlines(seed)
+
+  extra = each(0, 1)
+  shares = Map.of(everyone, radio => (radio, max(world.rooms[radio] + extra, 1)))
+  played = replay.play(World { ..world, shares }.parsed(), seed)
+  expected = replay.play(world.parsed(), seed)
+  expect played.journal == expected.journal
   expect played.radios.map(radio => radio.book) == expected.radios.map(radio => radio.book)
 }
