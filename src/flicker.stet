@@ -32,10 +32,16 @@ fn Bystander.hours_after_meeting(self, from: Minute, to: Minute) -> Int {
 // `peer` at the first Hello over a live link after a break of more than ten minutes, and at no
 // other. Between those, the link's comings and goings neither raise the score nor let it fade.
 // Outside a meeting, it does fade.
-pub fn counts_each_meeting_once(id: RadioId, room: Size, peer: RadioId, calls: [Call]) -> Bool {
+pub fn counts_each_meeting_once(
+  id: RadioId,
+  room: Size,
+  share: Share?,
+  peer: RadioId,
+  calls: [Call],
+) -> Bool {
   claim result
 
-  var radio = Radio(id, room), seen = Bystander {}
+  var radio = Radio(id, room, share), seen = Bystander {}
   for call in calls {
     invariant seen.agrees_with(radio.book, peer)
 
@@ -105,10 +111,16 @@ pub proof fn is_in_range_while_linked_and_heard(seen: Bystander, book: ScoreBook
 // **No pumping.** However its links come and go, and whenever Hellos arrive, a radio never counts
 // two meetings with `peer` within ten minutes. This doesn't rely on the bystander's idea of a
 // meeting.
-pub fn meetings_are_spaced(id: RadioId, room: Size, peer: RadioId, calls: [Call]) -> Bool {
+pub fn meetings_are_spaced(
+  id: RadioId,
+  room: Size,
+  share: Share?,
+  peer: RadioId,
+  calls: [Call],
+) -> Bool {
   claim result
 
-  var radio = Radio(id, room), counted_at: Minute? = none
+  var radio = Radio(id, room, share), counted_at: Minute? = none
   for call in calls {
     invariant if counted_at is some(at) { holds_off(radio.book, peer, at) }
 

@@ -25,7 +25,14 @@ pub type Mailbag {
 }
   claim @cargo.size <= @room
   claim is_heap(@written.items(), is_due_sooner)
-  claim every method { @room == old @room }
+  claim every method { @room == old @room and @share == old @share }
+
+  // **Shares.** No batch of ordinary mail takes more than its destination's share of a radio.
+  claim if @share is some(share) {
+    every destination: RadioId {
+      @cargo.count(held => held.destination == destination and not held.is_urgent) <= share
+    }
+  }
 
   // **Receipts.** No message is held once its receipt is known, and no receipt is forgotten.
   claim every message in @own() { not has_receipt(@receipts, message.id) }
@@ -121,6 +128,16 @@ fn Mailbag.is_shut_out(self, message: Message) -> Bool {
   @cargo.count(held => held.destination == message.destination) >= share
 }
 
+// Whether one more copy would put a destination over its share. Claims use this and `owes_room_to`
+// in place of `is_shut_out`, so that a slip there can't change them too.
+pub spec fn Mailbag.has_share_of(self, destination: RadioId) -> Bool {
+  @share is some(share) and @cargo.count(held => held.destination == destination) >= share
+}
+
+pub spec fn Mailbag.owes_room_to(self, message: Message) -> Bool {
+  message.is_urgent and any held in @cargo { not held.is_urgent }
+}
+
 // Takes another radio's message, unless its destination has had its share. If there's no room,
 // their ranks decide which message is left out.
 pub fn Mailbag.stow(
@@ -131,10 +148,15 @@ pub fn Mailbag.stow(
   spec is_new =
     not (old self).holds((old message).id) and not has_receipt(old @receipts, (old message).id)
 
-  // A new message is taken exactly when there's room, or it outranks one that's carried.
-  claim (result is :stowed) == (is_new and (old @cargo).size < @room)
+  spec is_over_share =
+    (old self).has_share_of((old message).destination) and not (old self).owes_room_to(old message)
+
+  // A new message that its share allows is taken exactly when there's room, or it outranks one
+  // that's carried.
+  claim (result is :stowed) == (is_new and not is_over_share and (old @cargo).size < @room)
   claim (result is :refused)
     == (not is_new
+      or is_over_share
       or ((old @cargo).size == @room
         and every held in old @cargo { not outranks(old message, held, score_of) }))
   claim if result is :refused { identical(self, old self) } else { @cargo.last() == old message }

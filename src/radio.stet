@@ -26,7 +26,9 @@ pub type Arrival = delivered | carried(hop: Hop, evicted: Message?) | refused
 
 pub type Radio { pub readonly id: RadioId, pub readonly book: ScoreBook, pub readonly bag: Mailbag }
   claim @book.owner == @id
-  claim every method { @id == old @id and @bag.room == old @bag.room }
+  claim every method {
+    @id == old @id and @bag.room == old @bag.room and @bag.share == old @bag.share
+  }
 
   // Nothing that a radio hears can make it forget a receipt, or give up on its own message
   // before the deadline.
@@ -58,7 +60,7 @@ spec fn Radio.is_in_time(self) -> Bool {
 }
 
 pub fn Radio.new(id: RadioId, room: Size, share: Share? = none) -> Radio {
-  claim result.id == id and result.bag.room == room
+  claim result.id == id and result.bag.room == room and result.bag.share == share
   claim result.bag.own().is_empty() and result.bag.cargo.is_empty() and result.book.known.is_empty()
   claim every message: MessageId { not has_receipt(result.bag.receipts, message) }
 
@@ -267,6 +269,8 @@ pub fn Radio.receive(edit self, transfer: Transfer) -> Arrival {
   spec id = transfer.message.id
   spec destination = transfer.message.destination
   spec is_late = transfer.message.deadline is some(deadline) and deadline <= (old @book).now
+  spec is_over_share =
+    (old @bag).has_share_of(destination) and not (old @bag).owes_room_to(transfer.message)
 
   // A message is delivered only to its destination, only once and only before its deadline.
   claim (result is :delivered)
@@ -298,13 +302,15 @@ pub fn Radio.receive(edit self, transfer: Transfer) -> Arrival {
       and kept.path == transfer.message.path + [hop]
   }
 
-  // A better carrier that has room takes any message that's new to it and in time.
+  // A better carrier that has room takes any message that's new to it, in time and within its
+  // share.
   claim if destination != @id
       and @book.carrier_score(destination) > transfer.giver_score
       and (old @bag.cargo).size < @bag.room
       and not (old @bag).holds(id)
       and not has_receipt(old @bag.receipts, id)
-      and not is_late {
+      and not is_late
+      and not is_over_share {
     result is :carried(_, none)
   }
 
@@ -314,9 +320,13 @@ pub fn Radio.receive(edit self, transfer: Transfer) -> Arrival {
       and (old @bag.cargo).any(held => @ranks_above(transfer.message, held))
       and not (old @bag).holds(id)
       and not has_receipt(old @bag.receipts, id)
-      and not is_late {
+      and not is_late
+      and not is_over_share {
     result is :carried(_, _)
   }
+
+  // **Shares.** A destination that has its share gets no more, unless urgent mail is owed the room.
+  claim if destination != @id and is_over_share { result is :refused }
 
   // It never takes a second copy, and loses only the message that it reports as evicted.
   claim if result is :carried(_, evicted) {
