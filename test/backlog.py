@@ -35,3 +35,12 @@ times = (f"{m // 1440 + 1} {m // 60 % 24}:{m % 60:02}" for m in range(MESSAGES))
 report = play("".join(f"{at} send town camp\n" for at in times), "--expire", "100d")
 assert report.count("still held by town\n") == 144_000
 assert report.endswith("Ordinary: delivered 0 of 400,000. 256,000 missed.\n")
+
+# A truck takes its share of the batch, and still has room for the message behind it.
+report = play(
+    "radio truck room 8 share 6\nradio pack\n1 05:00 meet truck camp 1m\n1 05:00 meet truck pack 1m\n"
+    + "1 06:00 send town camp\n" * MESSAGES
+    + "1 06:00 send town pack\n1 07:00 meet town truck 10m\n1 08:00 meet truck pack 1m"
+)
+assert report.count("still held by town, truck\n") == 6
+assert report.count("Delivered in 2h 0m by town > truck > pack\n") == 1
