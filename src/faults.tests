@@ -316,7 +316,8 @@ test "under every fault, a contact that loses everything changes nothing but the
 // A link that comes or goes changes what's due on the links beside it, whatever their loss.
 test "under every fault, a copy that's due over a sound link is made in that minute" (seed: Int) {
   set_time_limit(120s)
-  world = worlds.flickering_world(seed, [0, 0, 0, 30, 60, 100])
+  losses = [0, 0, 0, 30, 60, 100]
+  world = each(worlds.flickering_world(seed, losses), worlds.batch_world(seed, losses))
   film = film_of(each_variation(world, seed), seed)
   for now in 1..film.frames.size {
     for (a, b) in directions().filter(((a, b)) => film.world.link(a, b, now) == 0) {
@@ -385,6 +386,7 @@ test "under every fault, a share that's no less than the room changes nothing" (
   world = each(
     random_world(seed, [0, 30, 60, 90, 100], :busy),
     worlds.flickering_world(seed, [0, 30, 60]),
+    worlds.batch_world(seed, [0, 30, 60]),
   ).with_deadlines(seed)
 
   extra = each(0, 1)

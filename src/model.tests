@@ -317,6 +317,7 @@ test "with shares, the whole report is the model's" (seed: Int) {
   set_time_limit(120s)
   world = each(
     worlds.flickering_world(seed, all_or_nothing),
+    worlds.batch_world(seed, all_or_nothing),
     random_world(seed, all_or_nothing, :busy),
   ).with_shares(seed)
 

@@ -301,3 +301,18 @@ test "a freed place that no copy waits for doesn't change which packets are lost
   unlimited = played(["radio mast", lines], seed, "1h")
   expect limited.journal == unlimited.journal
 }
+
+test "a destination that's over its share gets a place in the minute that it drops below it" {
+  (lifetime, copied_at) = each(("20m", 6 * 60 + 50), ("50m", 6 * 60 + 50), ("55m", 6 * 60 + 55))
+  lines = [
+    "radio mast share 1",
+    "1 05:00 meet mast camp 5m",
+    "1 06:00 send town camp",
+    "1 06:00 urgent town camp {lifetime}",
+    "1 06:00 meet town mast 3h",
+    "1 06:10 send town camp",
+  ]
+
+  stories = played(lines, expire: "50m").journal.stories
+  expect stories[2].entries[0] is Entry { at, happening: :copied(_) } and at == copied_at
+}

@@ -61,6 +61,27 @@ pub fn flickering_world(seed: Int, losses: [Int]) -> World {
   World { rooms: List.filled_by(radio_count, _ => rng.below(4)), plans }
 }
 
+// Returns a few hours in which three radios are often linked, and have much mail for two camps that
+// they seldom meet. So copies are often waiting for a place when a deadline comes.
+pub fn batch_world(seed: Int, losses: [Int]) -> World {
+  var rng = random.new(seed), plans = List<Plan>()
+  for _ in 0..60 {
+    a = rng.below(3)
+    peer = (a + rng.between(1, 2)) % 3
+    camp = rng.between(3, 4)
+    loss = losses[rng.below(losses.size)]
+    (kind, b, longest): (Kind, Int, Int) = match rng.below(10) {
+      0 => (:meet(loss), camp, 2)
+      1 | 2 => (:meet(loss), peer, 180)
+      else => (:send, camp, 1)
+    }
+
+    plans.push(Plan { at: rng.below(180), kind, a, b, length: rng.between(1, longest) })
+  }
+
+  World { rooms: List.filled_by(radio_count, _ => rng.between(1, 4)), plans }
+}
+
 // Returns the world with about half of its messages urgent, and mostly with `--expire` too. Half of
 // the urgent ones are due in the minute that a later event begins or the season ends, and the rest
 // at any time up to a while after that.
