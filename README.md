@@ -42,7 +42,8 @@ If any message has a deadline, the totals are followed by a line for each kind:
 
     # Declare each radio before it's used. By default it has room for 20 of other radios' messages.
     radio town
-    radio truck room 4
+    radio truck room 8 share 6
+    radio mast share 5
     radio camp
 
     # Events begin with a day and a time, and can be in any order. A length is like 20m, 3h or 2d.
@@ -54,9 +55,13 @@ If any message has a deadline, the totals are followed by a line for each kind:
     2 12:00 meet truck camp 1h
     3 08:00 wipe truck
 
+The form is `radio NAME [room COUNT] [share COUNT]`, in that order. A `share` limits how much of the
+room one destination can take. It's at least 1, and one that's larger than the room changes nothing.
+Without one, there's no such limit.
+
 `loss` is the chance that each packet is lost. A `meet` with `loss 100%` is no link at all, though
 the season lasts until it ends. A radio that's `off` has no links but keeps its memory, and `wipe`
-erases its messages, receipts and scores.
+erases its messages, receipts and scores, but not its room or share.
 
 An `urgent` message has a deadline, the given length after it's written. One from `send` is
 *ordinary*, and has none without `--expire`. Either length is from 1m to 3660d. A deadline doesn't
@@ -84,6 +89,10 @@ It keeps a score from 0 to 10,000 for reaching each other radio. All arithmetic 
 - **Evicting.** It ranks every urgent message above every ordinary one, and by score within a kind.
   When it's full, it takes a message only in place of one that ranks lower, and evicts the lowest.
   Messages that were written on it take no room and are never evicted.
+- **Shares.** Once it carries its share of messages for a destination, it refuses any further copy
+  for that destination, and evicts nothing for it. There's one exception: while it carries any
+  ordinary message, it takes an urgent one as if it had no share. Messages that were written on it
+  don't count, and a share never stops it taking delivery.
 - **Deadlines.** In the minute of a message's deadline, after any wipe and before any traffic, it
   drops the message, even if it's off or the message is its own. That's no eviction, and makes no
   receipt.
@@ -115,7 +124,11 @@ copying or evicting, a score is 10,000 in range and the learned one otherwise.
 - It never carries more than its room, which never changes. It evicts only when it's full. What it
   evicts ranks lowest of all that it carries, and lower than the newcomer.
 - It never evicts an urgent message for an ordinary one, nor refuses it room while carrying an
-  ordinary one.
+  ordinary one, whatever its share.
+- Its share never changes, and it never carries more ordinary messages than that for one destination.
+  At its share it refuses a copy and changes nothing, unless the copy is urgent and it carries an
+  ordinary message. A share makes it refuse no other copy, no delivery and no message that's written
+  on it.
 - It counts a meeting at the first greeting that it hears over a live link that's new, or back from a
   break of more than ten minutes, and at no other. That holds for any number of breaks, with any
   traffic from other radios in between. Through shorter breaks the score doesn't fade, and rises only
@@ -134,14 +147,15 @@ waits is its middle one.
 
 The proofs stop there. That the network tells each radio of its links and has it check its deadlines
 at the right time, carries packets unchanged, acts on that mark and records what happened is only
-tested. So are working out a deadline, the order of a minute's copies, making a copy in the minute
-that it becomes due, collecting the waits and printing the report, including its paths.
+tested. So are working out a deadline, keeping a share through a wipe, the order of a minute's copies,
+making a copy in the minute that it becomes due or its place is freed, collecting the waits and
+printing the report, including its paths.
 
 ## What's only tested
 - **The exact rate of fading, and the whole report.** On random seasons of up to four days, with
-  outages, wipes and contacts that lose all packets or none, and with or without urgent messages and
-  deadlines, the report has to match that of a separate minute-by-minute model, character for
-  character.
+  outages, wipes and contacts that lose all packets or none, and with or without urgent messages,
+  deadlines and shares, the report has to match that of a separate minute-by-minute model, character
+  for character.
 - **The rules under partial loss,** where there's no single right report. On random seasons, tests
   look at every radio in every minute. A copy moves only over a live link from a radio that has it, a
   known receipt blocks it, a flicker counts once, a radio stays within its room and keeps its own
@@ -149,7 +163,8 @@ that it becomes due, collecting the waits and printing the report, including its
   loss is made in that minute, and the recorded paths, scores and holders are the real ones. Taking
   out the contacts that lose everything changes nothing but when the season ends. Nothing is held,
   copied or delivered from its deadline on, or dropped for it sooner, and a deadline that never comes
-  changes nothing that happens.
+  changes nothing that happens. Only urgent mail puts a destination over its share, and a share
+  that's no less than the room changes nothing.
 - **The rate of loss.** Over 2,000 meetings at each of eight rates, each kind of packet has to get
   through as often as it should, to within four standard deviations. Eleven seeds each have to give
   their own report, and repeat it.
@@ -157,7 +172,8 @@ that it becomes due, collecting the waits and printing the report, including its
   seasons of 3,650 days.
 - **A large season.** A script plays 120 days of 51 radios and 6,000 messages, which takes a few
   seconds. It checks the printed paths, waits, holders and totals against the printed steps. Another
-  gives the report of 400,000 messages a time limit, even when each has a deadline of its own.
+  gives the report of 400,000 messages a time limit, even when each has a deadline of its own, or
+  they're all offered to a truck that has a share.
 
 ## What's checked at run time
 The program would stop if a radio's clock went back, or if a newly written message were already
