@@ -104,7 +104,8 @@ src/network.stet carries the packets.
 
 ## What's proved
 These hold for one radio, whatever packets reach it, until it's wiped. Where they speak of
-copying or evicting, a score is 10,000 in range and the learned one otherwise.
+copying or evicting, a score is 10,000 in range and the learned one otherwise. A radio *carries* the
+copies that it has taken from others, and *holds* both those and the messages written on it.
 
 - What it tells other radios is true: its name, its scores, its receipts and which messages it holds.
   What it offers or delivers is a message that it holds, unchanged, under its own name and score.
@@ -126,9 +127,10 @@ copying or evicting, a score is 10,000 in range and the learned one otherwise.
 - It never evicts an urgent message for an ordinary one, nor refuses it room while carrying an
   ordinary one, whatever its share.
 - Its share never changes, and it never carries more ordinary messages than that for one destination.
-  At its share it refuses a copy and changes nothing, unless the copy is urgent and it carries an
-  ordinary message. A share makes it refuse no other copy, no delivery and no message that's written
-  on it.
+  Urgent messages for one destination can go over the share, and can fill the whole room.
+- Once a destination has its share, the radio refuses another copy for it and changes nothing, unless
+  the copy is urgent and the radio carries an ordinary message, for any destination. A share never
+  stops any other copy, a delivery or the writing of a message.
 - It counts a meeting at the first greeting that it hears over a live link that's new, or back from a
   break of more than ten minutes, and at no other. That holds for any number of breaks, with any
   traffic from other radios in between. Through shorter breaks the score doesn't fade, and rises only
@@ -141,14 +143,16 @@ copying or evicting, a score is 10,000 in range and the learned one otherwise.
   above, from learned scores alone, and a borrowed score is below its lender's. Time alone never
   raises a score, and once a meeting is over, each hour takes at least a point until none is left.
 
-Two things are proved outside a radio. The network's test for a lost packet never loses one at 0%
-and always does at 100%, and a loss marks the link for the next minute. The median of a list of
-waits is its middle one.
+Two things are proved outside a radio. A link with no loss never loses a packet, and a lost packet
+marks its link to be tried again in the next minute. The median of a list of waits is its middle one.
 
-The proofs stop there. That the network tells each radio of its links and has it check its deadlines
-at the right time, carries packets unchanged, acts on that mark and records what happened is only
-tested. So are working out a deadline, keeping a share through a wipe, the order of a minute's copies,
-making a copy in the minute that it becomes due or its place is freed, collecting the waits and
+The proofs stop there. They say what a radio does with a packet, and not that the packet is ever sent.
+So it isn't proved that a copy is made when it becomes due or its place is freed, and an urgent copy
+that's waiting at a share is sometimes made late or never (bug 1 in REVIEWS.md).
+
+It's only tested that the network tells each radio of its links, has it check its deadlines on time,
+carries packets unchanged, tries a marked link again and records what happened. So are working out a
+deadline, keeping a share through a wipe, the order of a minute's copies, collecting the waits and
 printing the report, including its paths.
 
 ## What's only tested
