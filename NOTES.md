@@ -28,13 +28,16 @@
     deadline before then.
 11. A radio never evicts an urgent message for an ordinary one, nor refuses it room while carrying an
     ordinary one, whatever its share.
-12. A season with no `urgent` line, played without `--expire`, gives the report that it gave before
-    there were deadlines, for every seed.
+12. A season with no partial loss and no `urgent` line, played without `--expire`, gives the report
+    that it gave before there were deadlines.
 13. A radio that carries its share for a destination refuses any further copy for it, and evicts
     nothing, except where rule 11 makes it take an urgent one.
 14. A share never stops me writing a message on my radio, or taking delivery of mail that's addressed
     to it.
-15. A season with no `share` gives the report that it gave before there were shares, for every seed.
+15. A season with no partial loss and no `share` gives the report that it gave before there were
+    shares.
+16. Each packet is lost at its link's rate, and a lost one that matters is tried again in the next
+    minute. One season and seed give one report.
 
 ## Other rules
 - A break is timed from the latest drop, so a link that flickers all night is one meeting, and its
@@ -49,8 +52,8 @@
 - A meeting counts once a radio hears the other's greeting while their link is up. So on a lossy
   link, one radio may be in range of the other before the other is in range of it.
 - A `meet` with `loss 100%` is still checked for mistakes. At 99% it's a link like any other.
-- All lossy links draw on one seed, so mail that moves differently can change which later packets
-  are lost, greetings included.
+- Whether a packet is lost depends only on the seed, the link's loss, the minute, the two radios and
+  what the packet is, which for a message is its number. Other traffic doesn't change it.
 - Contacts between the same two radios that overlap are one link, with the lowest of their losses.
 - Of messages that rank equally low, the one that has been carried longest is evicted. A newcomer
   that only ties is refused, and refusals aren't reported.

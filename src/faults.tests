@@ -15,7 +15,7 @@ fn each_variation(world: World, seed: Int) -> World {
   each(varied, varied.with_shares(seed))
 }
 
-// With random losses there's no single right answer, so this checks that the journal could be true.
+// This checks that the journal could be true, without asking which packets were lost.
 test "under every fault, a copy moves only over a live link from a radio that has it" (seed: Int) {
   set_time_limit(120s)
   world = each_variation(random_world(seed, [0, 30, 60, 90], :busy), seed)

@@ -1,8 +1,11 @@
 // Compares the printed report with that of a slow model of README.md's rules, on random seasons.
-// The model sees every radio at once, works through every minute and calls none of the program's
-// code.
+// The model sees every radio at once, and sends every packet in every minute. It calls none of the
+// program's code, except to ask whether a packet is lost.
+import ./messages { MessageId }
+import ./packets { Content, Packet }
 import ./replay
 import ./report
+import ./score_book { RadioId }
 import ./worlds { World, clock, radio_count, random_world }
 
 // One copy of a message. `steps` has the positions of the lines that tell how it came here.
@@ -32,6 +35,7 @@ data Node {
 
 data Model {
   nodes: List<Node>,
+  seed: Int,
   now: Int = 0,
   tales: List<Tale> = [],
   meetings: [[Int; radio_count]; radio_count] = [[0; radio_count]; radio_count],
@@ -65,7 +69,12 @@ fn Model.learn_receipts(edit self, radio: Int, from: Int) {
   @nodes[radio].items.retain(item => not receipts.has(item.id))
 }
 
-fn Model.hear(edit self, radio: Int, peer: Int) {
+fn Model.arrives(self, from: Int, to: Int, loss: Int, content: Content) -> Bool {
+  not Packet { at: @now, from: RadioId(from), to: RadioId(to), content }.is_lost(loss, @seed)
+}
+
+fn Model.hear(edit self, radio: Int, peer: Int, loss: Int) {
+  if not @arrives(peer, radio, loss, :hello) { return }
   theirs = copy @nodes[peer].scores
   edit node = @nodes[radio]
   if not node.is_counted[peer] {
@@ -81,6 +90,7 @@ fn Model.hear(edit self, radio: Int, peer: Int) {
 
   @learn_receipts(radio, peer)
   for item in @nodes[radio].items.filter(item => item.to == peer) {
+    if not @arrives(radio, peer, loss, :message(MessageId(item.id))) { continue }
     steps = @note_step(item, "r{radio} ({@nodes[radio].scores[peer]}) delivered it")
     edit tale = @tales[item.id]
     if tale.arrival is none {
@@ -90,7 +100,7 @@ fn Model.hear(edit self, radio: Int, peer: Int) {
     @nodes[peer].receipts.push(item.id)
   }
 
-  @learn_receipts(radio, peer)
+  if @arrives(peer, radio, loss, :receipts) { @learn_receipts(radio, peer) }
 }
 
 // Being urgent is worth more than any score.
@@ -129,9 +139,9 @@ fn Model.fade(edit self) {
   }
 }
 
-// Notes who is linked in this minute, and returns each direction of each link that works.
-fn Model.connect(edit self, world: World) -> List<(Int, Int)> {
-  var working = List<(Int, Int)>()
+// Notes who is linked in this minute, and returns each direction of each link, with its loss.
+fn Model.connect(edit self, world: World) -> List<(Int, Int, Int)> {
+  var working = List<(Int, Int, Int)>()
   for a in 0..radio_count {
     for b in a + 1..radio_count {
       loss = world.link(a, b, @now)
@@ -139,7 +149,7 @@ fn Model.connect(edit self, world: World) -> List<(Int, Int)> {
         edit node = @nodes[radio]
         if node.minutes_apart[peer] > 10 { node.is_counted[peer] = false }
         node.minutes_apart[peer] = if loss is none { node.minutes_apart[peer] + 1 } else { 0 }
-        if loss == 0 { working.push((radio, peer)) }
+        if loss is some(rate) { working.push((radio, peer, rate)) }
       }
     }
   }
@@ -177,11 +187,13 @@ fn Model.play_minute(edit self, world: World) {
   }
 
   working = @connect(world)
-  for (radio, peer) in working { @hear(radio, peer) }
+  for (radio, peer, loss) in working { @hear(radio, peer, loss) }
 
   before = copy @nodes
-  for (giver, taker) in working {
+  for (giver, taker, loss) in working {
+    if not @arrives(taker, giver, loss, :summary) { continue }
     for item in before[giver].items.sorted_by(item => not item.is_own) {
+      if not @arrives(giver, taker, loss, :message(MessageId(item.id))) { continue }
       is_better = before[taker].worth(item.to) > before[giver].worth(item.to)
       is_known =
         before[taker].receipts.has(item.id) or before[taker].items.any(held => held.id == item.id)
@@ -273,7 +285,7 @@ fn Model.scores_text(self) -> Text {
 }
 
 fn expect_the_models_report(world: World, seed: Int) {
-  var model = Model { nodes: List.filled(radio_count, Node {}) }
+  var model = Model { nodes: List.filled(radio_count, Node {}), seed }
   for now in 0..=world.end() {
     model.now = now
     model.play_minute(world)
@@ -322,4 +334,18 @@ test "with shares, the whole report is the model's" (seed: Int) {
   ).with_shares(seed)
 
   expect_the_models_report(each(world, world.with_deadlines(seed)), seed)
+}
+
+const any_loss: List<Int> = [0, 1, 30, 60, 90, 100]
+
+// The model never rests, so this fails if the network skips or forgets a packet that matters.
+test "under partial loss, the whole report is the model's" (seed: Int) {
+  set_time_limit(120s)
+  world = each(
+    worlds.flickering_world(seed, any_loss),
+    worlds.batch_world(seed, any_loss),
+    random_world(seed, any_loss, :busy),
+  )
+
+  expect_the_models_report(each(world, world.with_deadlines(seed).with_shares(seed)), seed)
 }

@@ -1,9 +1,9 @@
 // The simulated network, which carries packets between linked radios once a minute, and loses
 // some. It makes no routing decisions.
-import random
 import ./journal { Delivery, Eviction, Happening, Journal }
 import ./messages { Message, MessageId }
 import ./minutes { Minute }
+import ./packets { Content, Packet }
 import ./radio { Arrival, Radio, Transfer }
 import ./score_book { RadioId }
 import ./season { Letter, Pair, Percent, RadioSetup }
@@ -13,13 +13,18 @@ pub data Link { pair: Pair, loss: Percent }
 // One direction of a link: `asker` sends a Hello or a Summary, and `giver` answers with messages.
 data Channel { asker: RadioId, giver: RadioId, loss: Percent }
 
+fn Channel.packet(self, at: Minute, content: Content) -> Packet {
+  (from, to) = if content is :message(_) { (@giver, @asker) } else { (@asker, @giver) }
+  Packet { at, from, to, content }
+}
+
 pub type Network {
   pub readonly now: Minute = 0,
   pub readonly radios: List<Radio>,
   pub readonly journal: Journal = Journal {},
   links: List<Link> = [],
   deadlines: Heap<Minute> = Heap(),  // These are still to come.
-  rng: random.Rng,
+  seed: Int,
 
   // An exchange between two radios that have no news would change nothing, so it's skipped. This
   // has the last minute in which each radio's links still need one.
@@ -31,7 +36,7 @@ pub fn Network.new(setups: [RadioSetup], seed: Int) -> Network {
     radios: List.filled_by(setups.size, index => {
       Radio(RadioId(index), setups[index].room, setups[index].share)
     }),
-    rng: random.new(seed),
+    seed,
     news_until: List.filled(setups.size, Minute(0)),
   }
 }
@@ -47,12 +52,12 @@ fn Network.has_news(self, pair: Pair, at: Minute) -> Bool {
 }
 
 // Decides whether one packet is lost. If it is, the link tries again in the next minute.
-fn Network.loses_packet(edit self, channel: Channel) -> Bool {
+fn Network.loses_packet(edit self, channel: Channel, content: Content) -> Bool {
   claim if channel.loss == 0 { not result }
   claim if channel.loss == 100 { result }
   claim if result { @news_until[Int(channel.asker)] > @now }
 
-  is_lost = channel.loss > 0 and @rng.below(100) < channel.loss
+  is_lost = channel.packet(@now, content).is_lost(channel.loss, @seed)
   if is_lost { @mark_news(channel.asker) }
   is_lost
 }
@@ -103,7 +108,7 @@ pub fn Network.set_links(edit self, take links: List<Link>) {
 }
 
 // Entering or leaving a destination's range is news only if the radio, or one that it's linked to,
-// has mail for it. A needless exchange would change which later packets are lost.
+// has mail for it.
 fn Network.mark_crossings(edit self, crossed: Map<RadioId, Set<RadioId>>) {
   for link in copy @links {
     for (id, peer) in link.pair.directions() {
@@ -185,7 +190,8 @@ pub fn Network.exchange(edit self) {
   var in_flight = List<(RadioId, Transfer)>()
   @each_channel((edit network, channel) => {
     for transfer in network.offers(channel) {
-      if not network.loses_packet(channel) { in_flight.push((channel.asker, transfer)) }
+      if network.loses_packet(channel, :message(transfer.message.id)) { continue }
+      in_flight.push((channel.asker, transfer))
     }
   })
 
@@ -217,7 +223,7 @@ fn Network.each_channel(edit self, visit: fn(edit Network, Channel)) {
 
 fn Network.greet(edit self, channel: Channel) {
   Channel { asker, giver, .. } = channel
-  if @loses_packet(channel) { return }
+  if @loses_packet(channel, :hello) { return }
   hello = @radio(asker).hello()
   heard = @radio(giver).hear(hello)
   if heard.is_new_meeting { @journal.meetings.increment((giver, asker)) }
@@ -227,10 +233,10 @@ fn Network.greet(edit self, channel: Channel) {
   deliveries = @radio(giver).deliveries(asker)
   if deliveries.is_empty() { return }
   for transfer in deliveries {
-    if not @loses_packet(channel) { _ = @hand_over(asker, transfer) }
+    if not @loses_packet(channel, :message(transfer.message.id)) { _ = @hand_over(asker, transfer) }
   }
 
-  if @loses_packet(channel) { return }
+  if @loses_packet(channel, :receipts) { return }
   receipts = copy @radio(asker).bag.receipts
   dropped = @radio(giver).hear_receipts(receipts)
   @mark_news(giver)
@@ -238,7 +244,7 @@ fn Network.greet(edit self, channel: Channel) {
 }
 
 fn Network.offers(edit self, channel: Channel) -> List<Transfer> {
-  if @loses_packet(channel) { return [] }
+  if @loses_packet(channel, :summary) { return [] }
   @radio(channel.giver).offers(@radio(channel.asker).summary())
 }
 
