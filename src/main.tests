@@ -1028,3 +1028,100 @@ test "a place that a deadline frees is taken in that minute" with scenarios {
     Ordinary: delivered 0 of 2. 2 missed.
     """)
 }
+
+test "an urgent copy that's waiting at a share is made when any radio gives an ordinary one"
+    with scenarios {
+  giver = each("depot", "town")
+  input = """
+    radio depot
+    radio town
+    radio truck share 1
+    radio camp
+    radio pack
+    1 05:00 meet truck camp 5m
+    1 06:00 meet truck pack 50m
+    1 06:00 meet truck depot 50m
+    1 06:00 meet truck town 50m
+    1 06:10 urgent town camp 2h Fire
+    1 06:10 urgent town camp 2h Bear
+    1 06:30 send {giver} pack Boots
+    1 08:00 meet truck camp 20m
+    """
+
+  expect_output("play -", input, """
+    Message 1, town to camp, urgent, due before day 1 08:10: Fire
+      Delivered in 1h 50m by town > truck > camp
+        day 1 06:10  written on town
+      * day 1 06:10  town (445) copied it to truck (2970)
+      * day 1 08:00  truck (5037) delivered it
+        day 1 08:00  truck got the receipt and dropped it
+        day 1 08:10  town dropped it at its deadline
+
+    Message 2, town to camp, urgent, due before day 1 08:10: Bear
+      Delivered in 1h 50m by town > truck > camp
+        day 1 06:10  written on town
+      * day 1 06:30  town (445) copied it to truck (2970)
+      * day 1 08:00  truck (5037) delivered it
+        day 1 08:00  truck got the receipt and dropped it
+        day 1 08:10  town dropped it at its deadline
+
+    Message 3, {giver} to pack: Boots
+      Delivered in 1m by {giver} > truck > pack
+        day 1 06:30  written on {giver}
+      * day 1 06:30  {giver} (450) copied it to truck (10000)
+      * day 1 06:31  truck (3000) delivered it
+        day 1 06:31  truck got the receipt and dropped it
+        day 1 06:32  {giver} got the receipt and dropped it
+
+    Delivered 3 of 3 messages, with a median wait of 1h 50m. 3 handoffs to carriers, 0 evictions.
+    Urgent: delivered 2 of 2, with a median wait of 1h 50m. 0 missed.
+    Ordinary: delivered 1 of 1, with a median wait of 1m. 0 missed.
+    """)
+}
+
+test "urgent copies get their second try in order, and under the usual rules" with scenarios {
+  input = """
+    radio town
+    radio truck room 2 share 1
+    radio camp
+    radio pack
+    1 08:00 meet truck camp 5m
+    1 08:00 meet truck pack 5m
+    1 09:00 meet town truck 50m
+    1 09:00 urgent town camp 1d Fire
+    1 09:00 urgent town camp 1d Bear
+    1 09:00 urgent town camp 1d Flood
+    1 09:30 send town pack Boots
+    1 12:00 meet truck camp 5m
+    """
+
+  expect_output("play -", input, """
+    Message 1, town to camp, urgent, due before day 2 09:00: Fire
+      Delivered in 3h 0m by town > truck > camp
+        day 1 09:00  written on town
+      * day 1 09:00  town (445) copied it to truck (2970)
+      * day 1 12:00  truck (5016) delivered it
+        day 1 12:00  truck got the receipt and dropped it
+
+    Message 2, town to camp, urgent, due before day 2 09:00: Bear
+      Delivered in 3h 0m by town > truck > camp
+        day 1 09:00  written on town
+      * day 1 09:30  town (445) copied it to truck (2970)
+      * day 1 12:00  truck (5016) delivered it
+        day 1 12:00  truck got the receipt and dropped it
+
+    Message 3, town to camp, urgent, due before day 2 09:00: Flood
+      Not delivered, and still held by town
+        day 1 09:00  written on town
+
+    Message 4, town to pack: Boots
+      Not delivered, and still held by town
+        day 1 09:30  written on town
+        day 1 09:30  town (445) copied it to truck (2970)
+        day 1 09:30  truck (2970) evicted it for urgent message 2 (2970)
+
+    Delivered 2 of 4 messages, with a median wait of 3h 0m. 3 handoffs to carriers, 1 eviction.
+    Urgent: delivered 2 of 3, with a median wait of 3h 0m. 0 missed.
+    Ordinary: delivered 0 of 1. 0 missed.
+    """)
+}
