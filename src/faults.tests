@@ -1,11 +1,12 @@
 // Checks the rules on random seasons with every kind of fault, including partial packet loss.
-import ./journal { Journal }
+import random
+import ./journal { Entry, Eviction, Journal, Story }
 import ./messages { Message, MessageId }
 import ./radio { Radio }
 import ./replay
 import ./report
 import ./score_book { RadioId }
-import ./season
+import ./season { Lifetime }
 import ./worlds { World, radio_count, random_world }
 
 // Runs the test on the world as it is, and again with urgent messages and deadlines, with shares,
@@ -113,19 +114,18 @@ fn Film.rank(self, radio: RadioId, now: Int, message: Message) -> (Bool, Int) {
   (@journal.stories[Int(message.id)].letter.is_urgent, @worth(radio, now, message.destination))
 }
 
-// Whether the radio's share is a reason to have refused this message. An ordinary one that came in
-// this minute may have come after the refusal.
-fn Film.is_over_share(self, radio: Radio, now: Int, message: Message) -> Bool {
+// Whether the radio's share is a reason to have refused this message.
+fn Film.is_over_share(self, radio: Radio, message: Message) -> Bool {
   share = @world.shares.get(Int(radio.id)) else return false
   cargo = radio.bag.cargo
   cargo.count(held => held.destination == message.destination) >= share
-    and (not message.is_urgent or cargo.all(held => held.is_urgent or held.path.last()?.at == now))
+    and (not message.is_urgent or cargo.all(held => held.is_urgent))
 }
 
 // Expects a radio to have its share for this message's destination, or else to be full of messages
 // that rank at least as high as this one.
 fn Film.expect_no_room(self, radio: Radio, now: Int, message: Message) {
-  if @is_over_share(radio, now, message) { return }
+  if @is_over_share(radio, message) { return }
   expect radio.bag.cargo.size == @world.rooms[Int(radio.id)]
   expect radio.bag.cargo.all(held => @rank(radio.id, now, held) >= @rank(radio.id, now, message))
 }
@@ -395,4 +395,65 @@ test "under every fault, a share that's no less than the room changes nothing" (
   expected = replay.play(world.parsed(), seed)
   expect played.journal == expected.journal
   expect played.radios.map(radio => radio.book) == expected.radios.map(radio => radio.book)
+}
+
+test "no minute ends with ordinary mail carried and an urgent offer kept out" (seed: Int) {
+  set_time_limit(120s)
+  losses = [0, 0, 0, 30]
+  world = each(
+    worlds.waiting_world(seed, losses),
+    worlds.batch_world(seed, losses).with_deadlines(seed).with_shares(seed),
+  )
+
+  film = film_of(world, seed)
+  for now, frame in film.frames {
+    for (a, b) in directions().filter(((a, b)) => world.link(a, b, now) == 0) {
+      giver = frame.radios[a]
+      taker = frame.radios[b]
+      if taker.bag.cargo.all(held => held.is_urgent) { continue }
+      for message in giver.bag.own() + giver.bag.cargo {
+        is_offered = message.path.last()?.at != now
+          and film.worth(taker.id, now, message.destination)
+            > film.worth(giver.id, now, message.destination)
+        if message.is_urgent and is_offered {
+          expect taker.bag.holds(message.id) or film.knows(b, now, Int(message.id))
+        }
+      }
+    }
+  }
+}
+
+// Returns what happened to a message, with the later ones numbered as if `extra` hadn't been
+// written.
+fn entries_without(story: Story, extra: MessageId) -> List<Entry> {
+  story.entries.map(entry => {
+    :evicted(eviction) = entry.happening else return entry
+    if eviction.newcomer < extra { return entry }
+    newcomer = MessageId(Int(eviction.newcomer) - 1)
+    Entry { ..entry, happening: :evicted(Eviction { ..eviction, newcomer }) }
+  })
+}
+
+test "a message that never leaves its radio changes nothing but the others' numbers" (seed: Int) {
+  set_time_limit(120s)
+  world = each(
+    worlds.waiting_world(seed, [0]),
+    worlds.batch_world(seed, [0, 0, 0, 100]).with_deadlines(seed).with_shares(seed),
+  )
+
+  // The message is for a radio that meets nobody, and is written when something else happens.
+  text = "{world.text()}radio spare\n"
+  expire = world.expire.map(length => Lifetime { length })
+  expected = replay.play(season.parse(text, expire), seed)
+  var rng = random.new(seed)
+  for plan in rng.sample(world.plans, 8) {
+    line = "{worlds.clock(plan.at)} send r{rng.below(3)} spare"
+    played = replay.play(season.parse(text + line, expire), seed)
+    var stories = played.journal.stories
+    extra = stories.find_where(story => Int(story.letter.to) == radio_count) else panic("it's sent")
+    _ = stories.remove(extra)
+    expect stories.map(story => entries_without(story, MessageId(extra)))
+      == expected.journal.stories.map(story => story.entries)
+    expect played.radios.map(radio => radio.book) == expected.radios.map(radio => radio.book)
+  }
 }

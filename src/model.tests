@@ -42,6 +42,7 @@ data Model {
   handoffs: Int = 0,
   evictions: Int = 0,
   evicted: List<(Int, Text)> = [],  // This minute's evictions, which are told after its copies.
+  kept_out: List<(Int, Int, Item)> = [],  // The urgent copies that a share refused in this minute.
 }
 
 fn Model.note(edit self, id: Int, what: Str) { @tales[id].lines.push("day {clock(@now)}  {what}") }
@@ -114,7 +115,11 @@ fn Model.offer(edit self, giver: Int, taker: Int, item: Item, world: World) {
   has_its_share = world.shares.get(taker) is some(share)
     and cargo.filter(held => held.to == item.to).size >= share
   has_priority = @tales[item.id].is_urgent and not cargo.all(held => @tales[held.id].is_urgent)
-  if has_its_share and not has_priority { return }
+  if has_its_share and not has_priority {
+    if @tales[item.id].is_urgent { @kept_out.push((giver, taker, item)) }
+    return
+  }
+
   if cargo.size == world.rooms[taker] {
     loser = cargo.sorted_by(held => @rank(taker, held)).first() else return
     if @rank(taker, loser) >= @rank(taker, item) { return }
@@ -201,6 +206,8 @@ fn Model.play_minute(edit self, world: World) {
     }
   }
 
+  for (giver, taker, item) in copy @kept_out { @offer(giver, taker, item, world) }
+  @kept_out.clear()
   for (id, what) in replace(edit @evicted, []) { @note(id, what) }
 }
 
@@ -337,6 +344,11 @@ test "with shares, the whole report is the model's" (seed: Int) {
 }
 
 const any_loss: List<Int> = [0, 1, 30, 60, 90, 100]
+
+test "while copies wait at a share, the whole report is the model's" (seed: Int) {
+  set_time_limit(120s)
+  expect_the_models_report(worlds.waiting_world(seed, each(all_or_nothing, any_loss)), seed)
+}
 
 // The model never rests, so this fails if the network skips or forgets a packet that matters.
 test "under partial loss, the whole report is the model's" (seed: Int) {

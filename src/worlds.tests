@@ -82,6 +82,38 @@ pub fn batch_world(seed: Int, losses: [Int]) -> World {
   World { rooms: List.filled_by(radio_count, _ => rng.between(1, 4)), plans }
 }
 
+// Returns a few quiet hours in which one radio, which has a share, stays linked to two others. They
+// write mostly urgent mail for two camps that it has met. So copies are often waiting on one link
+// when something happens on the other.
+pub fn waiting_world(seed: Int, losses: [Int]) -> World {
+  var rng = random.new(seed), plans = List<Plan>()
+  hub = rng.below(3)
+  for other in 0..radio_count {
+    if other == hub { continue }
+    (kind, at, length): (Kind, Int, Int) = if other < 3 {
+      (:meet(losses[rng.below(losses.size)]), 5, 240)
+    } else {
+      (:meet(0), 0, 1)
+    }
+
+    plans.push(Plan { at, kind, a: hub, b: other, length })
+  }
+
+  for _ in 0..12 {
+    kind: Kind = if rng.chance(0.7) { :urgent } else { :send }
+    a = (hub + rng.between(1, 2)) % 3
+    b = if kind is :send or rng.chance(0.2) { 4 } else { 3 }
+    plans.push(Plan { at: rng.below(240), kind, a, b, length: rng.between(1, 240) })
+  }
+
+  World {
+    rooms: List.filled_by(radio_count, _ => rng.between(2, 5)),
+    plans,
+    expire: if rng.chance(0.5) { rng.between(1, 120) } else { none },
+    shares: Map.of_pairs([(hub, rng.between(1, 2))]),
+  }
+}
+
 // Returns the world with about half of its messages urgent, and mostly with `--expire` too. Half of
 // the urgent ones are due in the minute that a later event begins or the season ends, and the rest
 // at any time up to a while after that.
