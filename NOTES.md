@@ -1,13 +1,7 @@
 # Notes
 
 ## Open questions about the spec
-- **Should a share shut out an urgent message?** The ticket for shares says that a radio at its share
-  refuses any further copy, even if it carries something that ranks lower. It doesn't mention urgent
-  messages, and rule 11 says that one is never refused room while an ordinary one is carried. Rule 11
-  is kept: while a radio carries an ordinary message, for any destination, it takes an urgent one as
-  if it had no share. So urgent mail can put a destination over its share, and can evict another
-  destination's ordinary mail from a full radio. A radio that carries only urgent messages does hold
-  them to the share. If the share should always win, rule 11 needs that exception.
+None.
 
 ## Rules that must always hold
 1. However urgent, my message is copied only to its destination, or to a carrier whose score for that
@@ -38,6 +32,10 @@
     shares.
 16. Each packet is lost at its link's rate, and a lost one that matters is tried again in the next
     minute. One season and seed give one report.
+17. Over a link with no loss, no minute ends with a radio carrying ordinary mail when its share has
+    kept out an urgent message that it was offered in that minute.
+18. With no partial loss, a mid-season message that never leaves my radio changes nothing about the
+    others but their numbers.
 
 ## Other rules
 - A break is timed from the latest drop, so a link that flickers all night is one meeting, and its
@@ -63,8 +61,8 @@
   frees one, a copy that's waiting for it is made in that minute.
 - An urgent message that's taken over the share counts toward it, so a place is free only once the
   destination is below its share again.
-- An urgent copy that a share has refused is taken in the minute after the radio takes an ordinary
-  one, if it's still on offer.
+- Once a minute's copies have all arrived, the urgent ones that a share refused in that minute get one
+  more try, in the same order and under the usual rules. They aren't sent again, so they can't be lost.
 - Receipts never expire, and nor does a message that has no deadline.
 - A season ends when its last event does. A deadline in that very minute takes effect, and a later
   one never comes, even if it's past day 3660.

@@ -122,10 +122,15 @@ pub spec fn outranks(a: Message, b: Message, score_of: pure fn(RadioId) -> Score
 }
 
 // A share gives way to the rule that urgent mail is never refused while ordinary mail is carried.
-fn Mailbag.is_shut_out(self, message: Message) -> Bool {
+pub fn Mailbag.is_shut_out(self, message: Message) -> Bool {
   share = @share else return false
   if message.is_urgent and @cargo.any(held => not held.is_urgent) { return false }
   @cargo.count(held => held.destination == message.destination) >= share
+}
+
+// Whether the share could be keeping out an urgent message.
+pub fn Mailbag.may_shut_out_urgent(self) -> Bool {
+  @share is some(share) and @cargo.size >= share and @cargo.all(held => held.is_urgent)
 }
 
 // Whether one more copy would put a destination over its share. Claims use this and `owes_room_to`
@@ -136,6 +141,13 @@ pub spec fn Mailbag.has_share_of(self, destination: RadioId) -> Bool {
 
 pub spec fn Mailbag.owes_room_to(self, message: Message) -> Bool {
   message.is_urgent and any held in @cargo { not held.is_urgent }
+}
+
+// Whether `stow` would take this message.
+pub fn Mailbag.has_place_for(self, message: Message, score_of: pure fn(RadioId) -> Score) -> Bool {
+  if @holds(message.id) or has_receipt(@receipts, message.id) { return false }
+  if @is_shut_out(message) { return false }
+  @cargo.size < @room or @cargo.any(held => rank(held, score_of) < rank(message, score_of))
 }
 
 // Takes another radio's message, unless its destination has had its share. If there's no room,
@@ -180,17 +192,14 @@ pub fn Mailbag.stow(
     }
   }
 
-  if @holds(message.id) or has_receipt(@receipts, message.id) { return :refused }
-  if @is_shut_out(message) { return :refused }
+  if not @has_place_for(message, score_of) { return :refused }
   if @cargo.size < @room {
     @cargo.push(message)
     return :stowed
   }
 
   // Of equals, the one that came first goes, since it has had the most chances to be passed on.
-  weakest = @cargo.find_min_by(held => rank(held, score_of)) else return :refused
-  if rank(@cargo[weakest], score_of) >= rank(message, score_of) { return :refused }
-
+  weakest = @cargo.find_min_by(held => rank(held, score_of)) else panic("one ranks lower")
   evicted = @cargo.remove(weakest)
   @cargo.push(message)
   :replaced(evicted)

@@ -185,19 +185,44 @@ pub fn Network.wipe(edit self, id: RadioId) {
 // could be delivered, and every handoff is decided by scores that include this minute's meetings.
 pub fn Network.exchange(edit self) {
   @each_channel((edit network, channel) => network.greet(channel))
+  @each_channel((edit network, channel) => network.mark_opening_share(channel))
 
   // Every offer is made before any arrives, so a copy goes one hop in a minute.
   var in_flight = List<(RadioId, Transfer)>()
   @each_channel((edit network, channel) => {
-    for transfer in network.offers(channel) {
-      if network.loses_packet(channel, :message(transfer.message.id)) { continue }
-      in_flight.push((channel.asker, transfer))
-    }
+    for transfer in network.send_copies(channel) { in_flight.push((channel.asker, transfer)) }
   })
 
   // A radio may evict a message that it has just sent on, so evictions are recorded last.
   var evictions = List<(MessageId, Eviction)>()
-  for (taker, transfer) in in_flight {
+  kept_out = @hand_over_copies(in_flight, edit evictions)
+
+  // An ordinary copy that came after these has opened the share to them.
+  _ = @hand_over_copies(kept_out, edit evictions)
+  for (id, eviction) in evictions { @journal.record(@now, id, :evicted(eviction)) }
+}
+
+// A copy that a radio is about to take may open its share to urgent ones that are waiting on its
+// other links. Those have to be offered in this minute too, so it's news before it arrives.
+fn Network.mark_opening_share(edit self, channel: Channel) {
+  taker = channel.asker
+  if not @radio(taker).bag.may_shut_out_urgent() { return }
+  if @send_copies(channel).any(sent => @radio(taker).would_take(sent)) { @mark_news(taker) }
+}
+
+// Adds any evictions to the list, and returns the urgent copies that a share refused.
+fn Network.hand_over_copies(
+  edit self,
+  take copies: List<(RadioId, Transfer)>,
+  edit evictions: List<(MessageId, Eviction)>,
+) -> List<(RadioId, Transfer)> {
+  var kept_out = List<(RadioId, Transfer)>()
+  for (taker, transfer) in take copies {
+    if transfer.message.is_urgent and @radio(taker).bag.is_shut_out(transfer.message) {
+      kept_out.push((taker, transfer))
+      continue
+    }
+
     :carried(hop, some(loser)) = @hand_over(taker, transfer) else continue
     eviction = Eviction {
       radio: taker,
@@ -210,7 +235,7 @@ pub fn Network.exchange(edit self) {
     evictions.push((loser.id, eviction))
   }
 
-  for (id, eviction) in evictions { @journal.record(@now, id, :evicted(eviction)) }
+  kept_out
 }
 
 fn Network.each_channel(edit self, visit: fn(edit Network, Channel)) {
@@ -243,9 +268,12 @@ fn Network.greet(edit self, channel: Channel) {
   @record_drops(giver, dropped)
 }
 
-fn Network.offers(edit self, channel: Channel) -> List<Transfer> {
+// Returns the copies that reach the asker in answer to its Summary.
+fn Network.send_copies(edit self, channel: Channel) -> List<Transfer> {
   if @loses_packet(channel, :summary) { return [] }
-  @radio(channel.giver).offers(@radio(channel.asker).summary())
+  var copies = @radio(channel.giver).offers(@radio(channel.asker).summary())
+  copies.retain(sent => not @loses_packet(channel, :message(sent.message.id)))
+  copies
 }
 
 // Records a delivery or a copy, and leaves any eviction for the caller to record.

@@ -394,6 +394,24 @@ pub fn Radio.receive(edit self, transfer: Transfer) -> Arrival {
   }
 }
 
+// Whether `receive` would take this, as a copy or a delivery.
+pub fn Radio.would_take(self, transfer: Transfer) -> Bool {
+  message = transfer.message
+  if has_receipt(@bag.receipts, message.id) { return false }
+  if has_come(message.deadline, @book.now) { return false }
+  if message.destination == @id { return true }
+  @book.carrier_score(message.destination) > transfer.giver_score
+    and @bag.has_place_for(message, other => @book.carrier_score(other))
+}
+
+// This is a proof, which nothing calls. The network relies on it to tell which copies matter.
+pub fn takes_what_it_would(take radio: Radio, transfer: Transfer) -> Bool {
+  claim result
+
+  would_take = radio.would_take(transfer)
+  would_take == (radio.receive(transfer) is not :refused)
+}
+
 // **Between two radios.** A copy is offered exactly when the taker lacks it and its real score
 // beats the giver's.
 pub proof fn offers_follow_real_scores(giver: Radio, taker: Radio, message: Message) {
