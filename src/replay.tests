@@ -316,3 +316,14 @@ test "a destination that's over its share gets a place in the minute that it dro
   stories = played(lines, expire: "50m").journal.stories
   expect stories[2].entries[0] is Entry { at, happening: :copied(_) } and at == copied_at
 }
+
+test "a truck goes on delivering a backlog that expires" {
+  var text = "radio town\nradio truck room 8 share 6\nradio camp\n"
+  for day in 1..=60 {
+    for hour in 0..24 { text.add("{day} {hour}:00 send town camp\n") }
+    text.add("{day} 06:00 meet town truck 20m\n{day} 12:00 meet truck camp 20m\n")
+  }
+
+  stories = play(season.parse(text, Lifetime.read("2d")), 1).journal.stories
+  expect stories.count(story => story.first_delivery() is not none) == 354
+}
