@@ -109,6 +109,13 @@ fn Model.rank(self, radio: Int, item: Item) -> Int {
   @nodes[radio].worth(item.to) + (if @tales[item.id].is_urgent { 1_000_000 } else { 0 })
 }
 
+fn Model.in_offering_order(self, items: [Item], world: World) -> List<Item> {
+  own_first = items.sorted_by(item => not item.is_own)
+  if world.expire is none { return own_first }
+  own_first.filter(item => @tales[item.id].is_urgent)
+    + items.filter(item => not @tales[item.id].is_urgent).sorted_by(item => item.id).reversed()
+}
+
 fn Model.offer(edit self, giver: Int, taker: Int, item: Item, world: World) {
   if @nodes[taker].items.any(held => held.id == item.id) { return }
   cargo = @nodes[taker].items.filter(held => not held.is_own)
@@ -197,7 +204,7 @@ fn Model.play_minute(edit self, world: World) {
   before = copy @nodes
   for (giver, taker, loss) in working {
     if not @arrives(taker, giver, loss, :summary) { continue }
-    for item in before[giver].items.sorted_by(item => not item.is_own) {
+    for item in @in_offering_order(before[giver].items, world) {
       if not @arrives(giver, taker, loss, :message(MessageId(item.id))) { continue }
       is_better = before[taker].worth(item.to) > before[giver].worth(item.to)
       is_known =

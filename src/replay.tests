@@ -1,3 +1,4 @@
+import random
 import ./journal { Entry }
 import ./score_book { RadioId }
 import ./season { Lifetime }
@@ -326,4 +327,35 @@ test "a truck goes on delivering a backlog that expires" {
 
   stories = play(season.parse(text, Lifetime.read("2d")), 1).journal.stories
   expect stories.count(story => story.first_delivery() is not none) == 354
+}
+
+test "a daily truck's places go to ordinary mail that will last the trip" (seed: Int) {
+  var rng = random.new(seed)
+  room = rng.between(1, 8)
+  share = rng.between(1, 8)
+  trip = rng.between(1, 17 * 60)
+  lifetime = rng.between(1, 3 * minutes.per_day)
+  departures = List.filled_by(8, day => day * minutes.per_day + 6 * 60)
+  var text = "radio town\nradio truck room {room} share {share}\nradio camp\n"
+  text.add("1 00:00 meet truck camp 1m\n")
+  for at in departures {
+    text.add("{minutes.text(at)} meet town truck 1m\n")
+    text.add("{minutes.text(at + trip)} meet truck camp 1m\n")
+  }
+
+  for _ in 0..rng.below(200) {
+    text.add("{minutes.text(rng.below(8 * minutes.per_day))} send town camp\n")
+  }
+
+  stories = play(season.parse(text, Lifetime { length: lifetime }), 1).journal.stories
+  for at in departures {
+    could_arrive = stories.count(story => {
+      story.written_at <= at
+        and story.written_at + lifetime > at + trip
+        and not (story.first_delivery() is some((delivered_at, _)) and delivered_at < at)
+    })
+
+    arrived = stories.count(story => story.first_delivery()?.0 == at + trip)
+    expect arrived == min(could_arrive, min(room, share))
+  }
 }
