@@ -28,8 +28,8 @@ None.
     nothing, except where rule 11 makes it take an urgent one.
 14. A share never stops me writing a message on my radio, or taking delivery of mail that's addressed
     to it.
-15. A season with no partial loss and no `share` gives the report that it gave before there were
-    shares.
+15. A season with no partial loss and no `share`, played without `--expire`, gives the report that it
+    gave before there were shares.
 16. Each packet is lost at its link's rate, and a lost one that matters is tried again in the next
     minute. One season and seed give one report.
 17. Over a link with no loss, no minute ends with a radio carrying ordinary mail when its share has
@@ -55,8 +55,8 @@ None.
 - Contacts between the same two radios that overlap are one link, with the lowest of their losses.
 - Of messages that rank equally low, the one that has been carried longest is evicted. A newcomer
   that only ties is refused, and refusals aren't reported.
-- Urgency doesn't change the order in which a minute's copies arrive, so an ordinary copy may be
-  taken and evicted in one minute.
+- A minute's copies arrive link by link, whatever their urgency, so an ordinary copy may be taken and
+  evicted in one minute.
 - A minute's first copies to arrive get a share's places. When a delivery, a receipt or a deadline
   frees one, a copy that's waiting for it is made in that minute.
 - An urgent message that's taken over the share counts toward it, so a place is free only once the

@@ -86,6 +86,9 @@ It keeps a score from 0 to 10,000 for reaching each other radio. All arithmetic 
 - **Copying.** It delivers what's addressed to the radios that it hears. Then it copies other
   messages to any linked radio that has a strictly better score for their destination, and keeps its
   own copy. Urgency doesn't change who is offered one.
+- **The order of offers.** It offers its own messages as they were written, and then those that it
+  carries as they came. With `--expire`, only the urgent ones go in that order, and they go first. The
+  ordinary ones follow, own and carried together, highest number first, even if no deadline ever comes.
 - **Evicting.** It ranks every urgent message above every ordinary one, and by score within a kind.
   When it's full, it takes a message only in place of one that ranks lower, and evicts the lowest.
   Messages that were written on it take no room and are never evicted.

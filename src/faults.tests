@@ -355,9 +355,16 @@ test "under every fault, a copy has its message's urgency and deadline, and goes
   }
 }
 
-test "under every fault, a deadline that never comes changes nothing that happens" (seed: Int) {
+test "under every fault, a deadline that never comes changes only the order of offers" (seed: Int) {
   set_time_limit(120s)
-  world = random_world(seed, [0, 30, 60, 90, 100], :busy)
+  tight = random_world(seed, [0, 30, 60, 90, 100], :busy)
+
+  // The order is the same for any `--expire`, and makes no difference where there's room for all.
+  world = each(
+    World { ..tight, expire: 3660 * 1440 },
+    World { ..tight, rooms: List.filled(radio_count, tight.plans.size) },
+  )
+
   played = replay.play(World { ..world, expire: world.end() + 1 }.parsed(), seed)
   expected = replay.play(world.parsed(), seed)
   expect played.journal.stories.map(story => story.entries)

@@ -304,13 +304,13 @@ test "a freed place that no copy waits for doesn't change which packets are lost
 }
 
 test "a destination that's over its share gets a place in the minute that it drops below it" {
-  (lifetime, copied_at) = each(("20m", 6 * 60 + 50), ("50m", 6 * 60 + 50), ("55m", 6 * 60 + 55))
+  (lifetime, copied_at) = each(("19m", 6 * 60 + 50), ("49m", 6 * 60 + 50), ("54m", 6 * 60 + 55))
   lines = [
     "radio mast share 1",
     "1 05:00 meet mast camp 5m",
     "1 06:00 send town camp",
-    "1 06:00 urgent town camp {lifetime}",
     "1 06:00 meet town mast 3h",
+    "1 06:01 urgent town camp {lifetime}",
     "1 06:10 send town camp",
   ]
 
