@@ -1,0 +1,26 @@
+#!/usr/bin/env python3
+"""Checks that long seasons with lossy links are played promptly."""
+import os
+import subprocess
+
+# Each season takes a few seconds. One whose links never rest takes well over a minute.
+DAYS, SECONDS = 120, 40
+
+
+def totals(lines):
+    return subprocess.run(
+        [os.environ["PROGRAM"], "play", "-"], input="\n".join(lines),
+        capture_output=True, text=True, check=True, timeout=SECONDS,
+    ).stdout.splitlines()[-1]
+
+
+def backlog(loss):
+    """Town and a depot stay linked, and write more than the truck can carry."""
+    yield "radio town\nradio depot\nradio truck room 8 share 6\nradio camp"
+    yield f"1 00:00 meet town depot {DAYS}d loss {loss}%"
+    for day in range(1, DAYS + 1):
+        yield from [f"{day} 06:00 send town camp", f"{day} 06:00 send depot camp"] * 30
+        yield f"{day} 08:00 meet depot truck 20m\n{day} 12:00 meet truck camp 20m"
+
+
+assert totals(backlog(30)).startswith("Delivered 714 of 7,200 messages")
