@@ -359,3 +359,22 @@ test "a daily truck's places go to ordinary mail that will last the trip" (seed:
     expect arrived == min(could_arrive, min(room, share))
   }
 }
+
+fn minutes_played(text: Str, seed: Int) -> Int {
+  var count = 0
+  _ = play_watched(season.parse(text), seed, _ => { count += 1 })
+  count
+}
+
+test "mail that a carrier has no place for gives a lossy link no more minutes of work" (seed: Int) {
+  var rng = random.new(seed)
+  places = rng.between(1, 4)
+  limit = each("room {places}", "share {places}")
+  letter = each("1 01:00 send town camp\n", "1 01:00 urgent town camp 1d\n")
+  filled = "radio town\nradio depot {limit}\nradio camp\n1 00:00 meet depot camp 1m\n"
+    + letter.repeat(places)
+    + "1 02:00 meet town depot 1m\n1 03:00 meet town depot 10h loss {rng.between(1, 99)}%\n"
+
+  backlog = letter.repeat(rng.between(1, 100))
+  expect minutes_played(filled + backlog, seed) == minutes_played(filled, seed)
+}
