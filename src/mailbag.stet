@@ -145,9 +145,14 @@ pub spec fn Mailbag.owes_room_to(self, message: Message) -> Bool {
 
 // Whether `stow` would take this message.
 pub fn Mailbag.has_place_for(self, message: Message, score_of: pure fn(RadioId) -> Score) -> Bool {
-  if @holds(message.id) or has_receipt(@receipts, message.id) { return false }
-  if @is_shut_out(message) { return false }
-  @cargo.size < @room or @cargo.any(held => rank(held, score_of) < rank(message, score_of))
+  if has_receipt(@receipts, message.id) or @is_shut_out(message) { return false }
+  if @is_full() {
+    newcomer = rank(message, score_of)
+    if @cargo.all(held => rank(held, score_of) >= newcomer) { return false }
+  }
+
+  // This comes last, since it searches all of the radio's own messages.
+  not @holds(message.id)
 }
 
 // Takes another radio's message, unless its destination has had its share. If there's no room,

@@ -51,13 +51,17 @@ fn Network.has_news(self, pair: Pair, at: Minute) -> Bool {
   @news_until[Int(pair.first)] >= at or @news_until[Int(pair.second)] >= at
 }
 
+fn Network.is_lost(self, channel: Channel, content: Content) -> Bool {
+  channel.packet(@now, content).is_lost(channel.loss, @seed)
+}
+
 // Decides whether one packet is lost. If it is, the link tries again in the next minute.
 fn Network.loses_packet(edit self, channel: Channel, content: Content) -> Bool {
   claim if channel.loss == 0 { not result }
   claim if channel.loss == 100 { result }
   claim if result { @news_until[Int(channel.asker)] > @now }
 
-  is_lost = channel.packet(@now, content).is_lost(channel.loss, @seed)
+  is_lost = @is_lost(channel, content)
   if is_lost { @mark_news(channel.asker) }
   is_lost
 }
@@ -272,7 +276,14 @@ fn Network.greet(edit self, channel: Channel) {
 fn Network.send_copies(edit self, channel: Channel) -> List<Transfer> {
   if @loses_packet(channel, :summary) { return [] }
   var copies = @radio(channel.giver).offers(@radio(channel.asker).summary())
-  copies.retain(sent => not @loses_packet(channel, :message(sent.message.id)))
+
+  // Some of a backlog is lost in every minute, so only a copy that would be taken is tried again.
+  is_missed = copies.any(sent => {
+    @is_lost(channel, :message(sent.message.id)) and @radio(channel.asker).would_take(sent)
+  })
+
+  if is_missed { @mark_news(channel.asker) }
+  copies.retain(sent => not @is_lost(channel, :message(sent.message.id)))
   copies
 }
 
