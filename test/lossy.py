@@ -23,4 +23,13 @@ def backlog(loss):
         yield f"{day} 08:00 meet depot truck 20m\n{day} 12:00 meet truck camp 20m"
 
 
+def crowd(loss):
+    """Fifty packs spend each night together, with no mail."""
+    yield from (f"radio pack{a}" for a in range(50))
+    for day in range(1, DAYS + 1):
+        for a in range(50):
+            yield from (f"{day} 19:00 meet pack{a} pack{b} 10h loss {loss}%" for b in range(a))
+
+
 assert totals(backlog(30)).startswith("Delivered 714 of 7,200 messages")
+assert totals(crowd(1)).startswith("Delivered 0 of 0 messages")
