@@ -378,3 +378,18 @@ test "mail that a carrier has no place for gives a lossy link no more minutes of
   backlog = letter.repeat(rng.between(1, 100))
   expect minutes_played(filled + backlog, seed) == minutes_played(filled, seed)
 }
+
+test "a crowd's lossy links rest for most of the night" (seed: Int) {
+  set_time_limit(120s)
+  var rng = random.new(seed), text = ""
+  worst = rng.between(1, 50)
+  for a in 0..rng.between(2, 16) {
+    text.add("radio r{a}\n")
+    for b in 0..a {
+      text.add("1 19:00 meet r{a} r{b} 10h loss {rng.between(0, worst)}%\n")
+      if rng.chance(0.2) { text.add("1 18:00 send r{a} r{b}\n") }
+    }
+  }
+
+  expect minutes_played(text, seed) < 5 * minutes.per_hour
+}

@@ -31,5 +31,9 @@ def crowd(loss):
             yield from (f"{day} 19:00 meet pack{a} pack{b} 10h loss {loss}%" for b in range(a))
 
 
-assert totals(backlog(30)).startswith("Delivered 714 of 7,200 messages")
-assert totals(crowd(1)).startswith("Delivered 0 of 0 messages")
+for loss in 30, 70:
+    assert totals(backlog(loss)).startswith("Delivered 714 of 7,200 messages")
+
+# At 99%, some greeting is still to get through in every minute of the night.
+for loss in 1, 99:
+    assert totals(crowd(loss)).startswith("Delivered 0 of 0 messages")
