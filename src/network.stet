@@ -11,7 +11,19 @@ import ./season { Letter, Pair, Percent, RadioSetup }
 pub data Link { pair: Pair, loss: Percent }
 
 // One direction of a link: `asker` sends a Hello or a Summary, and `giver` answers with messages.
-data Channel { asker: RadioId, giver: RadioId, loss: Percent }
+data Channel {
+  asker: RadioId,
+  giver: RadioId,
+  loss: Percent,
+  retry_at: [Minute; 2],  // For each Round, the minute after it last lost a packet that may matter.
+}
+
+// A minute's traffic is the Hellos and what follows from them, and then the Summaries and copies.
+type Round = greetings | copies
+
+fn Channel.has_retry(self, round: Round, at: Minute) -> Bool { @retry_at[Int(round)] >= at }
+
+fn Channel.has_any_retry(self, at: Minute) -> Bool { @retry_at.any(minute => minute >= at) }
 
 fn Channel.packet(self, at: Minute, content: Content) -> Packet {
   (from, to) = if content is :message(_) { (@giver, @asker) } else { (@asker, @giver) }
@@ -23,6 +35,7 @@ pub type Network {
   pub readonly radios: List<Radio>,
   pub readonly journal: Journal = Journal {},
   links: List<Link> = [],
+  channels: List<Channel> = [],      // These are both directions of each link, in order.
   deadlines: Heap<Minute> = Heap(),  // These are still to come.
   seed: Int,
 
@@ -47,29 +60,39 @@ fn Network.radio(self, id: RadioId) -> edit Radio { @radios[Int(id)] }
 // next.
 fn Network.mark_news(edit self, id: RadioId) { @news_until[Int(id)] = @now + 1 }
 
-fn Network.has_news(self, pair: Pair, at: Minute) -> Bool {
-  @news_until[Int(pair.first)] >= at or @news_until[Int(pair.second)] >= at
+fn Network.has_news(self, channel: Channel, at: Minute) -> Bool {
+  @news_until[Int(channel.asker)] >= at or @news_until[Int(channel.giver)] >= at
+}
+
+// A loss mustn't be news, or each retry in a crowd would lose more packets than it made up for.
+fn Network.mark_retry(edit self, index: Size, round: Round) {
+  @channels[index].retry_at[Int(round)] = @now + 1
 }
 
 fn Network.is_lost(self, channel: Channel, content: Content) -> Bool {
   channel.packet(@now, content).is_lost(channel.loss, @seed)
 }
 
-// Decides whether one packet is lost. If it is, the link tries again in the next minute.
-fn Network.loses_packet(edit self, channel: Channel, content: Content) -> Bool {
-  claim if channel.loss == 0 { not result }
-  claim if channel.loss == 100 { result }
-  claim if result { @news_until[Int(channel.asker)] > @now }
+// Decides whether one packet is lost. If it is, the channel tries that round again in the next
+// minute.
+fn Network.loses_packet(edit self, index: Size, round: Round, content: Content) -> Bool {
+  claim if @channels[index].loss == 0 { not result }
+  claim if @channels[index].loss == 100 { result }
+  claim if result { @channels[index].has_retry(round, @now + 1) }
 
-  is_lost = @is_lost(channel, content)
-  if is_lost { @mark_news(channel.asker) }
+  is_lost = @is_lost(@channels[index], content)
+  if is_lost { @mark_retry(index, round) }
   is_lost
 }
 
 // Returns the next minute in which an exchange could change something, if no event comes first.
 pub fn Network.next_exchange(self) -> Minute? {
   if @links.is_empty() { return none }
-  if @links.any(link => @has_news(link.pair, @now + 1)) { return @now + 1 }
+  next = @now + 1
+  if @channels.any(channel => @has_news(channel, next) or channel.has_any_retry(next)) {
+    return next
+  }
+
   (@now / minutes.per_hour + 1) * minutes.per_hour
 }
 
@@ -108,7 +131,21 @@ pub fn Network.set_links(edit self, take links: List<Link>) {
   // The order of a season's meetings in its file mustn't change what happens.
   links.sort_by(link => (link.pair.first, link.pair.second))
   @links = links
+  @open_channels()
   @mark_crossings(crossed)
+}
+
+// Makes the channels match the links. One that's still there keeps its retries.
+fn Network.open_channels(edit self) {
+  retrying = @channels.filter(channel => channel.has_any_retry(@now))
+  retries = Map.of(retrying, channel => ((channel.asker, channel.giver), channel.retry_at))
+  @channels.clear()
+  for link in @links {
+    for (asker, giver) in link.pair.directions() {
+      retry_at = retries.get((asker, giver)) else [0, 0]
+      @channels.push(Channel { asker, giver, loss: link.loss, retry_at })
+    }
+  }
 }
 
 // Entering or leaving a destination's range is news only if the radio, or one that it's linked to,
@@ -188,13 +225,14 @@ pub fn Network.wipe(edit self, id: RadioId) {
 // Runs this minute's traffic. All the greetings come first, so that a message isn't copied when it
 // could be delivered, and every handoff is decided by scores that include this minute's meetings.
 pub fn Network.exchange(edit self) {
-  @each_channel((edit network, channel) => network.greet(channel))
-  @each_channel((edit network, channel) => network.mark_opening_share(channel))
+  @each_channel(:greetings, (edit network, index) => network.greet(index))
+  @each_channel(:copies, (edit network, index) => network.mark_opening_share(index))
 
   // Every offer is made before any arrives, so a copy goes one hop in a minute.
   var in_flight = List<(RadioId, Transfer)>()
-  @each_channel((edit network, channel) => {
-    for transfer in network.send_copies(channel) { in_flight.push((channel.asker, transfer)) }
+  @each_channel(:copies, (edit network, index) => {
+    taker = network.channels[index].asker
+    for transfer in network.send_copies(index) { in_flight.push((taker, transfer)) }
   })
 
   // A radio may evict a message that it has just sent on, so evictions are recorded last.
@@ -208,10 +246,10 @@ pub fn Network.exchange(edit self) {
 
 // A copy that a radio is about to take may open its share to urgent ones that are waiting on its
 // other links. Those have to be offered in this minute too, so it's news before it arrives.
-fn Network.mark_opening_share(edit self, channel: Channel) {
-  taker = channel.asker
+fn Network.mark_opening_share(edit self, index: Size) {
+  taker = @channels[index].asker
   if not @radio(taker).bag.may_shut_out_urgent() { return }
-  if @send_copies(channel).any(sent => @radio(taker).would_take(sent)) { @mark_news(taker) }
+  if @send_copies(index).any(sent => @radio(taker).would_take(sent)) { @mark_news(taker) }
 }
 
 // Adds any evictions to the list, and returns the urgent copies that a share refused.
@@ -242,17 +280,17 @@ fn Network.hand_over_copies(
   kept_out
 }
 
-fn Network.each_channel(edit self, visit: fn(edit Network, Channel)) {
-  for link in copy @links {
-    for (asker, giver) in link.pair.directions() {
-      if @has_news(link.pair, @now) { visit(edit self, Channel { asker, giver, loss: link.loss }) }
-    }
+// Visits the position of each channel that needs this round in this minute.
+fn Network.each_channel(edit self, round: Round, visit: fn(edit Network, Size)) {
+  for index in 0..@channels.size {
+    channel = @channels[index]
+    if @has_news(channel, @now) or channel.has_retry(round, @now) { visit(edit self, index) }
   }
 }
 
-fn Network.greet(edit self, channel: Channel) {
-  Channel { asker, giver, .. } = channel
-  if @loses_packet(channel, :hello) { return }
+fn Network.greet(edit self, index: Size) {
+  Channel { asker, giver, .. } = @channels[index]
+  if @loses_packet(index, :greetings, :hello) { return }
   hello = @radio(asker).hello()
   heard = @radio(giver).hear(hello)
   if heard.is_new_meeting { @journal.meetings.increment((giver, asker)) }
@@ -262,10 +300,11 @@ fn Network.greet(edit self, channel: Channel) {
   deliveries = @radio(giver).deliveries(asker)
   if deliveries.is_empty() { return }
   for transfer in deliveries {
-    if not @loses_packet(channel, :message(transfer.message.id)) { _ = @hand_over(asker, transfer) }
+    if @loses_packet(index, :greetings, :message(transfer.message.id)) { continue }
+    _ = @hand_over(asker, transfer)
   }
 
-  if @loses_packet(channel, :receipts) { return }
+  if @loses_packet(index, :greetings, :receipts) { return }
   receipts = copy @radio(asker).bag.receipts
   dropped = @radio(giver).hear_receipts(receipts)
   @mark_news(giver)
@@ -273,8 +312,9 @@ fn Network.greet(edit self, channel: Channel) {
 }
 
 // Returns the copies that reach the asker in answer to its Summary.
-fn Network.send_copies(edit self, channel: Channel) -> List<Transfer> {
-  if @loses_packet(channel, :summary) { return [] }
+fn Network.send_copies(edit self, index: Size) -> List<Transfer> {
+  if @loses_packet(index, :copies, :summary) { return [] }
+  channel = @channels[index]
   var copies = @radio(channel.giver).offers(@radio(channel.asker).summary())
 
   // Some of a backlog is lost in every minute, so only a copy that would be taken is tried again.
@@ -282,7 +322,7 @@ fn Network.send_copies(edit self, channel: Channel) -> List<Transfer> {
     @is_lost(channel, :message(sent.message.id)) and @radio(channel.asker).would_take(sent)
   })
 
-  if is_missed { @mark_news(channel.asker) }
+  if is_missed { @mark_retry(index, :copies) }
   copies.retain(sent => not @is_lost(channel, :message(sent.message.id)))
   copies
 }
