@@ -40,7 +40,8 @@ pub fn play_watched(season: Season, seed: Int, watch: fn(Network)) -> Network {
   var network = Network(season.radios, seed), conditions = Conditions {}, played = 0
   loop {
     next_event = season.events.get(played)?.at
-    upcoming = [next_event, conditions.next_change(), network.next_exchange()]
+    next_change = conditions.next_change()
+    upcoming = [next_event, next_change, network.next_exchange()]
     var now = upcoming.filter_map(at => at).min() else return network
 
     // A deadline can make a minute worth playing, but can't keep the season going.
@@ -60,7 +61,7 @@ pub fn play_watched(season: Season, seed: Int, watch: fn(Network)) -> Network {
     }
 
     network.drop_expired()
-    network.set_links(conditions.links())
+    if next_event == now or next_change == now { network.set_links(conditions.links()) }
     network.exchange()
     watch(network)
   }
