@@ -316,6 +316,7 @@ fn Network.send_copies(edit self, index: Size) -> List<Transfer> {
   if @loses_packet(index, :copies, :summary) { return [] }
   channel = @channels[index]
   var copies = @radio(channel.giver).offers(@radio(channel.asker).summary())
+  if channel.loss == 0 { return copies }
 
   // Some of a backlog is lost in every minute, so only a copy that would be taken is tried again.
   is_missed = copies.any(sent => {
