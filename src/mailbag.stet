@@ -130,6 +130,10 @@ pub fn Mailbag.is_shut_out(self, message: Message) -> Bool {
 
 // Whether the share could be keeping out an urgent message.
 pub fn Mailbag.may_shut_out_urgent(self) -> Bool {
+  claim every message: Message {
+    if message.is_urgent and @is_shut_out(message) { result }
+  }
+
   @share is some(share) and @cargo.size >= share and @cargo.all(held => held.is_urgent)
 }
 

@@ -313,6 +313,18 @@ fn Network.greet(edit self, index: Size) {
 
 // Returns the copies that reach the asker in answer to its Summary.
 fn Network.send_copies(edit self, index: Size) -> List<Transfer> {
+  // A copy that the asker would take reaches it, or else is tried again in the next minute.
+  claim if @radios.get(Int(@channels[index].asker)) is some(asker)
+      and @radios.get(Int(@channels[index].giver)) is some(giver) {
+    every sent in giver.offers(asker.summary()) {
+      if asker.would_take(sent) {
+        result.has(sent) or @channels[index].has_retry(:copies, @now + 1)
+      }
+    }
+  }
+
+  claim identical(@radios, old @radios)
+
   if @loses_packet(index, :copies, :summary) { return [] }
   channel = @channels[index]
   var copies = @radio(channel.giver).offers(@radio(channel.asker).summary())

@@ -258,6 +258,17 @@ pub fn Radio.offers(self, peer: Summary) -> List<Transfer> {
     }
   }
 
+  // An ordinary message that has a deadline goes ahead of no urgent message, and of no newer one.
+  claim every first in 0..result.size {
+    every later in first..result.size {
+      ahead = result[first].message
+      behind = result[later].message
+      if not ahead.is_urgent and ahead.deadline is not none {
+        not behind.is_urgent and behind.id <= ahead.id
+      }
+    }
+  }
+
   var wanted = @bag.select(message => {
     score_for(peer.carrier_scores, message.destination) > @book.carrier_score(message.destination)
       and not peer.held.has(message.id)
