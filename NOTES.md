@@ -1,7 +1,9 @@
 # Notes
 
 ## Open questions about the spec
-None.
+- **Does rule 15 bind a season that's played with `--expire`?** The ticket that changed the order of
+  offers lifts it only for partial loss, but its own cases change the reports of seasons that have
+  `--expire` and no share. The cases are followed, so rule 15 now leaves out `--expire`.
 
 ## Rules that must always hold
 1. However urgent, my message is copied only to its destination, or to a carrier whose score for that

@@ -94,7 +94,8 @@ It keeps a score from 0 to 10,000 for reaching each other radio. All arithmetic 
   Messages that were written on it take no room and are never evicted.
 - **Shares.** Once it carries its share of messages for a destination, it refuses any further copy
   for that destination, and evicts nothing for it. There's one exception: while it carries any
-  ordinary message, it takes an urgent one as if it had no share. Messages that were written on it
+  ordinary message, it takes an urgent one as if it had no share. So once a minute's copies have all
+  arrived, the urgent ones that a share refused get one more try. Messages that were written on it
   don't count, and a share never stops it taking delivery.
 - **Deadlines.** In the minute of a message's deadline, after any wipe and before any traffic, it
   drops the message, even if it's off or the message is its own. That's no eviction, and makes no
@@ -104,6 +105,15 @@ It keeps a score from 0 to 10,000 for reaching each other radio. All arithmetic 
 
 The rules are in src/radio.stet, which sees only its own state and the packets that reach it.
 src/network.stet carries the packets.
+
+## Limits
+- An urgent batch can fill a radio despite its share, and a backlog of urgent mail can still expire
+  on the road.
+- A radio in range keeps its mail, however lossy its link.
+- Being in range helps only the last carrier, so a chain of masts can go unused.
+- A truck whose visits are 17 days or more apart can forget the camp.
+- Hundreds of radios, or tens of thousands of messages through a small share, can take a minute or
+  more.
 
 ## What's proved
 These hold for one radio, whatever packets reach it, until it's wiped. Where they speak of
@@ -117,6 +127,8 @@ copies that it has taken from others, and *holds* both those and the messages wr
   better score, and offers such a carrier every message that it doesn't report having. It carries a
   copy only if its own score beats the giver's. It adds the time, both names and both scores to the
   copy's path, and keeps its urgency and deadline.
+- It offers an ordinary message that has a deadline after every urgent one, and after every one with
+  a higher number.
 - It takes delivery only of its own mail, and of each message at most once.
 - It never holds, offers or takes a message whose receipt it knows. It never forgets a receipt, and
   has one only by taking delivery or by being told.
@@ -146,41 +158,49 @@ copies that it has taken from others, and *holds* both those and the messages wr
   above, from learned scores alone, and a borrowed score is below its lender's. Time alone never
   raises a score, and once a meeting is over, each hour takes at least a point until none is left.
 
-Two things are proved outside a radio. A link with no loss never loses a packet, and a lost packet
-marks its link to be tried again in the next minute. The median of a list of waits is its middle one.
+A few things are proved outside a radio. A link with no loss never loses a packet. A lost packet marks
+its link to be tried again in the next minute, unless it's a copy that the carrier would have refused.
+The median of a list of waits is its middle one.
 
 The proofs stop there. They say what a radio does with a packet, and not that the packet is ever sent.
-So it isn't proved that a copy is made when it becomes due or its place is freed, and an urgent copy
-that's waiting at a share is sometimes made late or never (bug 1 in REVIEWS.md).
+So it's only tested that a copy is made when it becomes due or its place is freed, and that an urgent
+copy gets its second try at a share.
 
 It's only tested that the network tells each radio of its links, has it check its deadlines on time,
 carries packets unchanged, tries a marked link again and records what happened. So are working out a
-deadline, keeping a share through a wipe, the order of a minute's copies, collecting the waits and
-printing the report, including its paths.
+deadline, keeping a share through a wipe, the rest of the order of a minute's copies, collecting the
+waits and printing the report, including its paths.
 
 ## What's only tested
 - **The exact rate of fading, and the whole report.** On random seasons of up to four days, with
-  outages, wipes and contacts that lose all packets or none, and with or without urgent messages,
-  deadlines and shares, the report has to match that of a separate minute-by-minute model, character
-  for character.
-- **The rules under partial loss,** where there's no single right report. On random seasons, tests
-  look at every radio in every minute. A copy moves only over a live link from a radio that has it, a
-  known receipt blocks it, a flicker counts once, a radio stays within its room and keeps its own
-  messages, a link is tried until it has nothing left to carry, a copy that's due over a link with no
-  loss is made in that minute, and the recorded paths, scores and holders are the real ones. Taking
-  out the contacts that lose everything changes nothing but when the season ends. Nothing is held,
-  copied or delivered from its deadline on, or dropped for it sooner, and a deadline that never comes
-  changes nothing that happens. Only urgent mail puts a destination over its share, and a share
-  that's no less than the room changes nothing.
+  outages, wipes and lossy contacts, and with or without urgent messages, deadlines and shares, the
+  report has to match that of a separate model, character for character. The model sends every packet
+  in every minute, and asks the program only which are lost.
+- **Mail that could arrive.** On random seasons, no minute ends with a radio carrying ordinary mail
+  while its share keeps out an urgent offer over a link with no loss. With no partial loss, a message
+  that never leaves its radio changes only the others' numbers. With `--expire`, a daily truck's places
+  go to ordinary mail that will last the trip, if there is any.
+- **The rules under partial loss.** On random seasons, tests look at every radio in every minute. A
+  copy moves only over a live link from a radio that has it, a known receipt blocks it, a flicker
+  counts once, a radio stays within its room and keeps its own messages, a link is tried until it has
+  nothing left to carry, a copy that's due over a link with no loss is made in that minute, and the
+  recorded paths, scores and holders are the real ones. Taking out the contacts that lose everything
+  changes nothing but when the season ends. Nothing is held, copied or delivered from its deadline on,
+  or dropped for it sooner, and a deadline that never comes changes only the order of offers. Only
+  urgent mail puts a destination over its share, and a share that's no less than the room changes
+  nothing.
 - **The rate of loss.** Over 2,000 meetings at each of eight rates, each kind of packet has to get
   through as often as it should, to within four standard deviations. Eleven seeds each have to give
-  their own report, and repeat it.
+  their own report, and repeat it. Two packets have to be lost independently.
 - **Reading a season, its last day, and `sample`,** mostly by examples. A script plays three made-up
   seasons of 3,650 days.
 - **A large season.** A script plays 120 days of 51 radios and 6,000 messages, which takes a few
   seconds. It checks the printed paths, waits, holders and totals against the printed steps. Another
   gives the report of 400,000 messages a time limit, even when each has a deadline of its own, or
   they're all offered to a truck that has a share.
+- **Speed under loss.** A script gives a time limit to 120 days of a backlog behind a lossy link, and of
+  fifty packs that share a lossy camp. On random seasons, a crowd's links have to rest for most of the
+  night at up to 50% loss, and mail that would be refused mustn't keep a link busy.
 
 ## What's checked at run time
 The program would stop if a radio's clock went back, or if a newly written message were already
