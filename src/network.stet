@@ -15,15 +15,22 @@ data Channel {
   asker: RadioId,
   giver: RadioId,
   loss: Percent,
-  retry_at: [Minute; 2],  // For each Round, the minute after it last lost a packet that may matter.
+  due_until: [Minute; 2],  // For each Round, the last minute that needs it even without news.
 }
 
 // A minute's traffic is the Hellos and what follows from them, and then the Summaries and copies.
 type Round = greetings | copies
 
-fn Channel.has_retry(self, round: Round, at: Minute) -> Bool { @retry_at[Int(round)] >= at }
+// Returns both directions of a link that has just come up, and so is due for both rounds.
+fn Link.channels(self, now: Minute) -> [Channel; 2] {
+  Pair { first, second } = @pair
+  there = Channel { asker: first, giver: second, loss: @loss, due_until: [now, now] }
+  [there, Channel { ..there, asker: second, giver: first }]
+}
 
-fn Channel.has_any_retry(self, at: Minute) -> Bool { @retry_at.any(minute => minute >= at) }
+fn Channel.ends(self) -> (RadioId, RadioId) { (@asker, @giver) }
+
+fn Channel.is_due(self, round: Round, at: Minute) -> Bool { @due_until[Int(round)] >= at }
 
 fn Channel.packet(self, at: Minute, content: Content) -> Packet {
   (from, to) = if content is :message(_) { (@giver, @asker) } else { (@asker, @giver) }
@@ -34,7 +41,6 @@ pub type Network {
   pub readonly now: Minute = 0,
   pub readonly radios: List<Radio>,
   pub readonly journal: Journal = Journal {},
-  links: List<Link> = [],
   channels: List<Channel> = [],      // These are both directions of each link, in order.
   deadlines: Heap<Minute> = Heap(),  // These are still to come.
   seed: Int,
@@ -66,7 +72,7 @@ fn Network.has_news(self, channel: Channel, at: Minute) -> Bool {
 
 // A loss mustn't be news, or each retry in a crowd would lose more packets than it made up for.
 fn Network.mark_retry(edit self, index: Size, round: Round) {
-  @channels[index].retry_at[Int(round)] = @now + 1
+  @channels[index].due_until[Int(round)] = @now + 1
 }
 
 fn Network.is_lost(self, channel: Channel, content: Content) -> Bool {
@@ -78,7 +84,7 @@ fn Network.is_lost(self, channel: Channel, content: Content) -> Bool {
 fn Network.loses_packet(edit self, index: Size, round: Round, content: Content) -> Bool {
   claim if @channels[index].loss == 0 { not result }
   claim if @channels[index].loss == 100 { result }
-  claim if result { @channels[index].has_retry(round, @now + 1) }
+  claim if result { @channels[index].is_due(round, @now + 1) }
 
   is_lost = @is_lost(@channels[index], content)
   if is_lost { @mark_retry(index, round) }
@@ -87,9 +93,11 @@ fn Network.loses_packet(edit self, index: Size, round: Round, content: Content) 
 
 // Returns the next minute in which an exchange could change something, if no event comes first.
 pub fn Network.next_exchange(self) -> Minute? {
-  if @links.is_empty() { return none }
+  if @channels.is_empty() { return none }
   next = @now + 1
-  if @channels.any(channel => @has_news(channel, next) or channel.has_any_retry(next)) {
+  if @channels.any(
+    channel => @has_news(channel, next) or channel.due_until.any(until => until >= next)
+  ) {
     return next
   }
 
@@ -105,57 +113,48 @@ pub fn Network.advance_to(edit self, now: Minute) {
   }
 }
 
-// Makes these the only links, and tells the radios at both ends of each one that comes or goes.
+// Makes these the only links.
 pub fn Network.set_links(edit self, take links: List<Link>) {
-  before = Set.of(@links.map(link => link.pair))
-  after = Set.of(links.map(link => link.pair))
+  // The order of a season's meetings in its file mustn't change what happens.
+  links.sort_by(link => (link.pair.first, link.pair.second))
+  var channels = List<Channel>()
+  for link in links { channels.extend(link.channels(@now)) }
+  @set_channels(channels)
+}
+
+// Tells the asker of each channel that comes or goes. One that stays is due just as it was.
+fn Network.set_channels(edit self, take channels: List<Channel>) {
+  var gone = Map.of(@channels, channel => (channel.ends(), channel.due_until))
 
   // For each radio, those whose range it has just entered or left.
   var crossed = Map<RadioId, Set<RadioId>>()
-  for pair in before.difference(after) {
-    for (id, peer) in pair.directions() {
-      if @radio(id).book.is_in_range(peer) { crossed.get_or_insert(id, Set()).add(peer) }
-      @radio(id).link_down(peer)
-    }
-  }
-
-  for pair in after.difference(before) {
-    for (id, peer) in pair.directions() {
-      @radio(id).link_up(peer)
-      if @radio(id).book.is_in_range(peer) { crossed.get_or_insert(id, Set()).add(peer) }
+  for edit channel in channels {
+    if gone.swap_remove(channel.ends()) is some(due_until) {
+      channel.due_until = due_until
+      continue
     }
 
-    @mark_news(pair.first)
+    (id, peer) = channel.ends()
+    @radio(id).link_up(peer)
+    if @radio(id).book.is_in_range(peer) { crossed.get_or_insert(id, Set()).add(peer) }
   }
 
-  // The order of a season's meetings in its file mustn't change what happens.
-  links.sort_by(link => (link.pair.first, link.pair.second))
-  @links = links
-  @open_channels()
+  for (id, peer) in gone.keys() {
+    if @radio(id).book.is_in_range(peer) { crossed.get_or_insert(id, Set()).add(peer) }
+    @radio(id).link_down(peer)
+  }
+
+  @channels = channels
   @mark_crossings(crossed)
-}
-
-// Makes the channels match the links. One that's still there keeps its retries.
-fn Network.open_channels(edit self) {
-  retrying = @channels.filter(channel => channel.has_any_retry(@now))
-  retries = Map.of(retrying, channel => ((channel.asker, channel.giver), channel.retry_at))
-  @channels.clear()
-  for link in @links {
-    for (asker, giver) in link.pair.directions() {
-      retry_at = retries.get((asker, giver)) else [0, 0]
-      @channels.push(Channel { asker, giver, loss: link.loss, retry_at })
-    }
-  }
 }
 
 // Entering or leaving a destination's range is news only if the radio, or one that it's linked to,
 // has mail for it.
 fn Network.mark_crossings(edit self, crossed: Map<RadioId, Set<RadioId>>) {
-  for link in copy @links {
-    for (id, peer) in link.pair.directions() {
-      destinations = crossed.get(id) else continue
-      if [id, peer].any(holder => @radio(holder).bag.has_mail_for(destinations)) { @mark_news(id) }
-    }
+  for channel in copy @channels {
+    (id, peer) = channel.ends()
+    destinations = crossed.get(id) else continue
+    if [id, peer].any(holder => @radio(holder).bag.has_mail_for(destinations)) { @mark_news(id) }
   }
 }
 
@@ -203,18 +202,17 @@ pub fn Network.drop_expired(edit self) {
   }
 
   // As in `mark_crossings`, freed room is news only if there's mail that's waiting for it.
-  for link in copy @links {
-    for (id, peer) in link.pair.directions() {
-      space = freed.get(id) else continue
-      offers = @radio(peer).offers(@radio(id).summary())
-      if offers.any(offer => space.suits(offer.message)) { @mark_news(id) }
-    }
+  for channel in copy @channels {
+    (id, peer) = channel.ends()
+    space = freed.get(id) else continue
+    offers = @radio(peer).offers(@radio(id).summary())
+    if offers.any(offer => space.suits(offer.message)) { @mark_news(id) }
   }
 }
 
 // Replaces a radio with a new one that knows nothing. Its links drop, as it has to find them again.
 pub fn Network.wipe(edit self, id: RadioId) {
-  @set_links(@links.filter(link => not link.pair.has(id)))
+  @set_channels(@channels.filter(channel => channel.asker != id and channel.giver != id))
   for message in @radio(id).bag.held_ids() { @journal.record(@now, message, :wiped(id)) }
 
   var blank = Radio(id, @radio(id).bag.room, @radio(id).bag.share)
@@ -284,7 +282,7 @@ fn Network.hand_over_copies(
 fn Network.each_channel(edit self, round: Round, visit: fn(edit Network, Size)) {
   for index in 0..@channels.size {
     channel = @channels[index]
-    if @has_news(channel, @now) or channel.has_retry(round, @now) { visit(edit self, index) }
+    if @has_news(channel, @now) or channel.is_due(round, @now) { visit(edit self, index) }
   }
 }
 
@@ -318,7 +316,7 @@ fn Network.send_copies(edit self, index: Size) -> List<Transfer> {
       and @radios.get(Int(@channels[index].giver)) is some(giver) {
     every sent in giver.offers(asker.summary()) {
       if asker.would_take(sent) {
-        result.has(sent) or @channels[index].has_retry(:copies, @now + 1)
+        result.has(sent) or @channels[index].is_due(:copies, @now + 1)
       }
     }
   }

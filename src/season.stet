@@ -14,8 +14,6 @@ pub data Pair { first: RadioId, second: RadioId } where first < second
 
 pub fn Pair.has(self, radio: RadioId) -> Bool { radio == @first or radio == @second }
 
-pub fn Pair.directions(self) -> [(RadioId, RadioId); 2] { [(@first, @second), (@second, @first)] }
-
 pub type Percent = Int where 0 <= it <= 100
 
 // How long after a message is written its deadline comes.
