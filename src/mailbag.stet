@@ -62,18 +62,18 @@ fn is_due_sooner(a: Message, b: Message) -> Bool {
 // Returns the messages that were written here, in no particular order.
 pub fn Mailbag.own(self) -> [Message] { @written.unordered() }
 
-pub fn Mailbag.is_full(self) -> Bool { @cargo.size == @room }
+fn Mailbag.is_full(self) -> Bool { @cargo.size == @room }
 
-// Returns the destinations for which the radio carries at least its share.
-pub fn Mailbag.filled_shares(self) -> Set<RadioId> {
-  share = @share else return Set()
-  var counts = Map<RadioId, Int>(), filled = Set<RadioId>()
-  for message in @cargo { counts.increment(message.destination) }
-  for destination, count in counts {
-    if count >= share { filled.add(destination) }
-  }
+fn Mailbag.is_share_filled(self, destination: RadioId) -> Bool {
+  @share is some(share) and @cargo.count(held => held.destination == destination) >= share
+}
 
-  filled
+// Whether a copy that's to be dropped for its deadline has a place that others could be waiting
+// for, in a full bag or a filled share.
+pub fn Mailbag.has_place_freed_at(self, now: Minute) -> Bool {
+  @cargo.any(held => {
+    has_come(held.deadline, now) and (@is_full() or @is_share_filled(held.destination))
+  })
 }
 
 pub fn Mailbag.holds(self, id: MessageId) -> Bool {
@@ -123,9 +123,9 @@ pub spec fn outranks(a: Message, b: Message, score_of: pure fn(RadioId) -> Score
 
 // A share gives way to the rule that urgent mail is never refused while ordinary mail is carried.
 pub fn Mailbag.is_shut_out(self, message: Message) -> Bool {
-  share = @share else return false
+  if @share is none { return false }
   if message.is_urgent and @cargo.any(held => not held.is_urgent) { return false }
-  @cargo.count(held => held.destination == message.destination) >= share
+  @is_share_filled(message.destination)
 }
 
 // Whether the share could be keeping out an urgent message.

@@ -1,5 +1,7 @@
 // The simulated network, which carries packets between linked radios once a minute, and loses
-// some. It makes no routing decisions.
+// some. It makes no routing decisions. src/resting.stet says when a link needs an exchange.
+part resting
+
 import ./journal { Delivery, Eviction, Happening, Journal }
 import ./messages { Message, MessageId }
 import ./minutes { Minute }
@@ -30,8 +32,6 @@ fn Link.channels(self, now: Minute) -> [Channel; 2] {
 
 fn Channel.ends(self) -> (RadioId, RadioId) { (@asker, @giver) }
 
-fn Channel.is_due(self, round: Round, at: Minute) -> Bool { @due_until[Int(round)] >= at }
-
 fn Channel.packet(self, at: Minute, content: Content) -> Packet {
   (from, to) = if content is :message(_) { (@giver, @asker) } else { (@asker, @giver) }
   Packet { at, from, to, content }
@@ -44,10 +44,7 @@ pub type Network {
   channels: List<Channel> = [],      // These are both directions of each link, in order.
   deadlines: Heap<Minute> = Heap(),  // These are still to come.
   seed: Int,
-
-  // An exchange between two radios that have no news would change nothing, so it's skipped. This
-  // has the last minute in which each radio's links still need one.
-  news_until: List<Minute>,
+  news_until: List<Minute>,  // For each radio, the last minute in which it has news.
 }
 
 pub fn Network.new(setups: [RadioSetup], seed: Int) -> Network {
@@ -61,19 +58,6 @@ pub fn Network.new(setups: [RadioSetup], seed: Int) -> Network {
 }
 
 fn Network.radio(self, id: RadioId) -> edit Radio { @radios[Int(id)] }
-
-// Some of the radio's links may have had this minute's exchange already, so news lasts for the
-// next.
-fn Network.mark_news(edit self, id: RadioId) { @news_until[Int(id)] = @now + 1 }
-
-fn Network.has_news(self, channel: Channel, at: Minute) -> Bool {
-  @news_until[Int(channel.asker)] >= at or @news_until[Int(channel.giver)] >= at
-}
-
-// A loss mustn't be news, or each retry in a crowd would lose more packets than it made up for.
-fn Network.mark_retry(edit self, index: Size, round: Round) {
-  @channels[index].due_until[Int(round)] = @now + 1
-}
 
 fn Network.is_lost(self, channel: Channel, content: Content) -> Bool {
   channel.packet(@now, content).is_lost(channel.loss, @seed)
@@ -89,19 +73,6 @@ fn Network.loses_packet(edit self, index: Size, round: Round, content: Content) 
   is_lost = @is_lost(@channels[index], content)
   if is_lost { @mark_retry(index, round) }
   is_lost
-}
-
-// Returns the next minute in which an exchange could change something, if no event comes first.
-pub fn Network.next_exchange(self) -> Minute? {
-  if @channels.is_empty() { return none }
-  next = @now + 1
-  if @channels.any(
-    channel => @has_news(channel, next) or channel.due_until.any(until => until >= next)
-  ) {
-    return next
-  }
-
-  (@now / minutes.per_hour + 1) * minutes.per_hour
 }
 
 pub fn Network.advance_to(edit self, now: Minute) {
@@ -145,17 +116,7 @@ fn Network.set_channels(edit self, take channels: List<Channel>) {
   }
 
   @channels = channels
-  @mark_crossings(crossed)
-}
-
-// Entering or leaving a destination's range is news only if the radio, or one that it's linked to,
-// has mail for it.
-fn Network.mark_crossings(edit self, crossed: Map<RadioId, Set<RadioId>>) {
-  for channel in copy @channels {
-    (id, peer) = channel.ends()
-    destinations = crossed.get(id) else continue
-    if [id, peer].any(holder => @radio(holder).bag.has_mail_for(destinations)) { @mark_news(id) }
-  }
+  @wake_after_crossings(crossed)
 }
 
 pub fn Network.write(edit self, letter: Letter) {
@@ -170,44 +131,20 @@ fn is_sooner(a: Minute, b: Minute) -> Bool { a < b }
 
 pub fn Network.next_deadline(self) -> Minute? { @deadlines.peek() }
 
-// What a deadline has freed on a radio: room in a full bag, or places in some destinations' shares.
-type Freed = room | places(Set<RadioId>)
-
-fn Freed.suits(self, message: Message) -> Bool {
-  match self {
-    :room => true
-    :places(destinations) => destinations.has(message.destination)
-  }
-}
-
 // Has every radio drop the messages whose deadline is this minute.
 pub fn Network.drop_expired(edit self) {
   if @next_deadline() != @now { return }
   while @next_deadline() == @now { @deadlines.pop(is_sooner) }
 
-  var freed = Map<RadioId, Freed>()
+  var freed = Set<RadioId>()
   for edit radio in @radios {
-    was_full = radio.bag.is_full()
-    filled = radio.bag.filled_shares()
+    if radio.bag.has_place_freed_at(@now) { freed.add(radio.id) }
     for message in radio.drop_expired() {
       @journal.record(@now, message.id, :dropped_at_deadline(radio.id))
     }
-
-    if was_full and not radio.bag.is_full() {
-      freed[radio.id] = :room
-    } else if not filled.is_empty() {
-      places = filled.difference(radio.bag.filled_shares())
-      if not places.is_empty() { freed[radio.id] = :places(places) }
-    }
   }
 
-  // As in `mark_crossings`, freed room is news only if there's mail that's waiting for it.
-  for channel in copy @channels {
-    (id, peer) = channel.ends()
-    space = freed.get(id) else continue
-    offers = @radio(peer).offers(@radio(id).summary())
-    if offers.any(offer => space.suits(offer.message)) { @mark_news(id) }
-  }
+  @wake_after_deadline(freed)
 }
 
 // Replaces a radio with a new one that knows nothing. Its links drop, as it has to find them again.
@@ -224,7 +161,7 @@ pub fn Network.wipe(edit self, id: RadioId) {
 // could be delivered, and every handoff is decided by scores that include this minute's meetings.
 pub fn Network.exchange(edit self) {
   @each_channel(:greetings, (edit network, index) => network.greet(index))
-  @each_channel(:copies, (edit network, index) => network.mark_opening_share(index))
+  @wake_before_shares_open()
 
   // Every offer is made before any arrives, so a copy goes one hop in a minute.
   var in_flight = List<(RadioId, Transfer)>()
@@ -240,14 +177,6 @@ pub fn Network.exchange(edit self) {
   // An ordinary copy that came after these has opened the share to them.
   _ = @hand_over_copies(kept_out, edit evictions)
   for (id, eviction) in evictions { @journal.record(@now, id, :evicted(eviction)) }
-}
-
-// A copy that a radio is about to take may open its share to urgent ones that are waiting on its
-// other links. Those have to be offered in this minute too, so it's news before it arrives.
-fn Network.mark_opening_share(edit self, index: Size) {
-  taker = @channels[index].asker
-  if not @radio(taker).bag.may_shut_out_urgent() { return }
-  if @send_copies(index).any(sent => @radio(taker).would_take(sent)) { @mark_news(taker) }
 }
 
 // Adds any evictions to the list, and returns the urgent copies that a share refused.
@@ -281,8 +210,7 @@ fn Network.hand_over_copies(
 // Visits the position of each channel that needs this round in this minute.
 fn Network.each_channel(edit self, round: Round, visit: fn(edit Network, Size)) {
   for index in 0..@channels.size {
-    channel = @channels[index]
-    if @has_news(channel, @now) or channel.is_due(round, @now) { visit(edit self, index) }
+    if @needs(@channels[index], round, @now) { visit(edit self, index) }
   }
 }
 
@@ -309,6 +237,11 @@ fn Network.greet(edit self, index: Size) {
   @record_drops(giver, dropped)
 }
 
+// Returns what the giver would answer to the asker's Summary.
+fn Network.offers(self, channel: Channel) -> List<Transfer> {
+  @radio(channel.giver).offers(@radio(channel.asker).summary())
+}
+
 // Returns the copies that reach the asker in answer to its Summary.
 fn Network.send_copies(edit self, index: Size) -> List<Transfer> {
   // A copy that the asker would take reaches it, or else is tried again in the next minute.
@@ -325,7 +258,7 @@ fn Network.send_copies(edit self, index: Size) -> List<Transfer> {
 
   if @loses_packet(index, :copies, :summary) { return [] }
   channel = @channels[index]
-  var copies = @radio(channel.giver).offers(@radio(channel.asker).summary())
+  var copies = @offers(channel)
   if channel.loss == 0 { return copies }
 
   // Some of a backlog is lost in every minute, so only a copy that would be taken is tried again.

@@ -13,6 +13,16 @@ fn played(lines: [Str], seed: Int = 1, expire: Str = "") -> Network {
   play(season.parse(cast + lines.join("\n"), Lifetime.read(expire)), seed)
 }
 
+// Returns the minutes that aren't skipped.
+fn minutes_played(text: Str, seed: Int, expire: Str = "") -> List<Minute> {
+  var times = List<Minute>()
+  _ = play_watched(season.parse(text, Lifetime.read(expire)), seed, network => {
+    times.push(network.now)
+  })
+
+  times
+}
+
 // Returns the radios that a message went through before its destination, if it arrived.
 fn Network.carriers(self, message: Int) -> List<RadioId>? {
   (_, delivery) = try @journal.stories[message].first_delivery()
@@ -84,15 +94,6 @@ test "a copy is made in the minute that a link comes, whichever radio was declar
 
   expect network.journal.stories[0].entries[0] is Entry { at, happening: :copied(hop) }
     and (at, hop.taker_score) == (8 * 60 + minute, 10_000)
-}
-
-test "leaving a range that nobody has mail for doesn't change which packets are lost" (seed: Int) {
-  later = List.filled_by(12, hour => "1 {hour + 8}:00 meet town camp 1m loss 50%").join("\n")
-  lossy = "1 06:00 meet town truck 45m loss 20%"
-  left_early = played([lossy, "1 06:00 meet truck pack 30m", later], seed)
-  stayed = played([lossy, "1 06:00 meet truck pack 45m", later], seed)
-  expect left_early.radios.map(radio => radio.book.known)
-    == stayed.radios.map(radio => radio.book.known)
 }
 
 test "a message that a lossy link didn't deliver is passed on in the minute that the link goes" {
@@ -174,10 +175,8 @@ test "a carrier that has the receipt isn't given the message again" {
 test "an empty season, and one far in the future, end at once" {
   expect play(season.parse(""), 1).now == 0
 
-  given = season.parse(cast + "1 06:00 send town camp\n3660 06:00 meet town camp 1m")
-  var minutes_played = 0
-  network = play_watched(given, 1, _ => { minutes_played += 1 })
-  expect network.carriers(0) == [] and minutes_played == 3
+  events = "1 06:00 send town camp\n3660 06:00 meet town camp 1m"
+  expect played([events]).carriers(0) == [] and minutes_played(cast + events, 1).size == 3
 }
 
 test "a lossy link keeps trying, delivers once and is still one meeting" (seed: Int) {
@@ -258,22 +257,6 @@ test "a copy that a deadline makes room for is made in that minute, in a quiet m
   expect stories[1].entries[0] is Entry { at, happening: :copied(_) } and at == 7 * 60 + 7
 }
 
-test "a drop that makes no copy due doesn't change which packets are lost" (seed: Int) {
-  later = List.filled_by(12, hour => "1 {hour + 8}:00 meet town pack 1m loss 50%").join("\n")
-  lines = [
-    "1 05:00 meet truck camp 5m",
-    "1 05:30 send town camp",
-    "1 05:30 meet town truck 1m",
-    "1 06:00 meet town truck 45m loss 20%",
-    later,
-  ]
-
-  dropped = played(lines, seed, "1h")
-  kept = played(lines, seed)
-  expect dropped.held_counts() == [0, 0, 0, 0] and kept.held_counts() == [1, 1, 0, 0]
-  expect dropped.radios.map(radio => radio.book.known) == kept.radios.map(radio => radio.book.known)
-}
-
 test "a place that a receipt frees is taken in that minute, in a quiet meeting" {
   stories = played([
     "radio mast share 1",
@@ -287,20 +270,6 @@ test "a place that a receipt frees is taken in that minute, in a quiet meeting" 
   ]).journal.stories
 
   expect stories[1].entries[0] is Entry { at, happening: :copied(_) } and at == 6 * 60 + 40
-}
-
-test "a freed place that no copy waits for doesn't change which packets are lost" (seed: Int) {
-  lines = [
-    "1 05:00 meet mast camp 5m",
-    "1 05:30 send town camp",
-    "1 05:30 meet town mast 1m",
-    "1 06:00 meet town mast 45m loss 20%",
-    List.filled_by(12, hour => "1 {hour + 8}:00 meet town pack 1m loss 50%").join("\n"),
-  ].join("\n")
-
-  limited = played(["radio mast share 1", lines], seed, "1h")
-  unlimited = played(["radio mast", lines], seed, "1h")
-  expect limited.journal == unlimited.journal
 }
 
 test "a destination that's over its share gets a place in the minute that it drops below it" {
@@ -360,10 +329,59 @@ test "a daily truck's places go to ordinary mail that will last the trip" (seed:
   }
 }
 
-fn minutes_played(text: Str, seed: Int) -> Int {
-  var count = 0
-  _ = play_watched(season.parse(text), seed, _ => { count += 1 })
-  count
+// Expects a season to play the minutes that a plainer one does, and also 06:30, when they differ.
+fn expect_no_more_work(events: Str, expire: Str, plainer_events: Str, seed: Int) {
+  expect Set.of(minutes_played(cast + events, seed, expire))
+    == Set.of(minutes_played(cast + plainer_events, seed) + [6 * 60 + 30])
+}
+
+// Returns twelve lossy meetings, for the afternoon of a season that's about its morning.
+fn later_meetings(pair: Str) -> Text {
+  List.filled_by(12, hour => "1 {hour + 8}:00 meet {pair} 1m loss 50%\n").join("")
+}
+
+test "leaving a range that nobody has mail for wakes no link, and changes no score" (seed: Int) {
+  lossy = "1 06:00 meet town truck 45m loss 20%\n" + later_meetings("town camp")
+  left_early = lossy + "1 06:00 meet truck pack 30m"
+  stayed = lossy + "1 06:00 meet truck pack 45m"
+  expect_no_more_work(left_early, "", stayed, seed)
+  expect played([left_early], seed).radios.map(radio => radio.book.known)
+    == played([stayed], seed).radios.map(radio => radio.book.known)
+}
+
+test "a deadline that frees room that no copy waits for wakes no link, and changes no score" (
+  seed: Int,
+) {
+  events = [
+    "1 05:00 meet truck camp 5m",
+    "1 05:30 send town camp",
+    "1 05:30 meet town truck 1m",
+    "1 06:00 meet town truck 45m loss 20%",
+    later_meetings("town pack"),
+  ].join("\n")
+
+  expect_no_more_work(events, "1h", events, seed)
+  dropped = played([events], seed, "1h")
+  kept = played([events], seed)
+  expect dropped.held_counts() == [0, 0, 0, 0] and kept.held_counts() == [1, 1, 0, 0]
+  expect dropped.radios.map(radio => radio.book.known) == kept.radios.map(radio => radio.book.known)
+}
+
+test "a deadline that frees a share that no copy waits for wakes no link, and changes no step" (
+  seed: Int,
+) {
+  events = [
+    "1 05:00 meet mast camp 5m",
+    "1 05:30 send town camp",
+    "1 05:30 meet town mast 1m",
+    "1 06:00 meet town mast 45m loss 20%",
+    later_meetings("town pack"),
+  ].join("\n")
+
+  limited = "radio mast share 1\n{events}"
+  unlimited = "radio mast\n{events}"
+  expect_no_more_work(limited, "1h", unlimited, seed)
+  expect played([limited], seed, "1h").journal == played([unlimited], seed, "1h").journal
 }
 
 test "mail that a carrier has no place for gives a lossy link no more minutes of work" (seed: Int) {
@@ -391,5 +409,5 @@ test "a crowd's lossy links rest for most of the night" (seed: Int) {
     }
   }
 
-  expect minutes_played(text, seed) < 5 * minutes.per_hour
+  expect minutes_played(text, seed).size < 5 * minutes.per_hour
 }
