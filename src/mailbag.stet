@@ -51,7 +51,8 @@ pub type Mailbag {
     }
   }
 
-pub type Stowing = stowed | replaced(evicted: Message) | refused
+// Why a radio won't take a message.
+pub type Refusal = has_receipt | too_late | no_better_score | over_share | no_room | has_copy
 
 pub fn Mailbag.new(room: Size, share: Share? = none) -> Mailbag { Mailbag { room, share } }
 
@@ -122,7 +123,7 @@ pub spec fn outranks(a: Message, b: Message, score_of: pure fn(RadioId) -> Score
 }
 
 // A share gives way to the rule that urgent mail is never refused while ordinary mail is carried.
-pub fn Mailbag.is_shut_out(self, message: Message) -> Bool {
+fn Mailbag.is_shut_out(self, message: Message) -> Bool {
   if @share is none { return false }
   if message.is_urgent and @cargo.any(held => not held.is_urgent) { return false }
   @is_share_filled(message.destination)
@@ -147,53 +148,52 @@ pub spec fn Mailbag.owes_room_to(self, message: Message) -> Bool {
   message.is_urgent and any held in @cargo { not held.is_urgent }
 }
 
-// Whether `stow` would take this message.
-pub fn Mailbag.has_place_for(self, message: Message, score_of: pure fn(RadioId) -> Score) -> Bool {
-  if has_receipt(@receipts, message.id) or @is_shut_out(message) { return false }
+// Returns why the bag has no place for another radio's message, or none if it has one.
+pub fn Mailbag.refusal(self, message: Message, score_of: pure fn(RadioId) -> Score) -> Refusal? {
+  spec is_new = not @holds(message.id) and not has_receipt(@receipts, message.id)
+  spec is_over_share = @has_share_of(message.destination) and not @owes_room_to(message)
+
+  // A new message that its share allows is taken exactly when there's room, or it outranks one
+  // that's carried.
+  claim (result is none)
+    == (is_new
+      and not is_over_share
+      and (@cargo.size < @room or any held in @cargo { outranks(message, held, score_of) }))
+  claim (result == :over_share) == (is_over_share and not has_receipt(@receipts, message.id))
+
+  if has_receipt(@receipts, message.id) { return :has_receipt }
+  if @is_shut_out(message) { return :over_share }
   if @is_full() {
     newcomer = rank(message, score_of)
-    if @cargo.all(held => rank(held, score_of) >= newcomer) { return false }
+    if @cargo.all(held => rank(held, score_of) >= newcomer) { return :no_room }
   }
 
   // This comes last, since it searches all of the radio's own messages.
-  not @holds(message.id)
+  if @holds(message.id) { :has_copy } else { none }
 }
 
-// Takes another radio's message, unless its destination has had its share. If there's no room,
-// their ranks decide which message is left out.
+// Takes another radio's message. If the bag is full, it evicts one, and returns that.
 pub fn Mailbag.stow(
   edit self,
   take message: Message,
   score_of: pure fn(RadioId) -> Score,
-) -> Stowing {
-  spec is_new =
-    not (old self).holds((old message).id) and not has_receipt(old @receipts, (old message).id)
-
-  spec is_over_share =
-    (old self).has_share_of((old message).destination) and not (old self).owes_room_to(old message)
-
-  // A new message that its share allows is taken exactly when there's room, or it outranks one
-  // that's carried.
-  claim (result is :stowed) == (is_new and not is_over_share and (old @cargo).size < @room)
-  claim (result is :refused)
-    == (not is_new
-      or is_over_share
-      or ((old @cargo).size == @room
-        and every held in old @cargo { not outranks(old message, held, score_of) }))
-  claim if result is :refused { identical(self, old self) } else { @cargo.last() == old message }
+) -> Message? {
+  proved require @refusal(message, score_of) is none
+  claim (result is none) == ((old @cargo).size < @room)
+  claim @cargo.last() == old message
 
   // **Eviction.** What's evicted has the lowest rank of all, which is below the newcomer's.
-  claim if result is :replaced(evicted) {
+  claim if result is some(evicted) {
     outranks(old message, evicted, score_of)
       and every held in old @cargo { not outranks(evicted, held, score_of) }
   }
 
   // Nothing else is lost.
-  claim every held in old @cargo { @cargo.has(held) or result == :replaced(held) }
+  claim every held in old @cargo { @cargo.has(held) or result == held }
 
   // The cargo stays in the order that it came, and of equals the first goes.
-  claim if result is :stowed { @cargo == old @cargo + [old message] }
-  claim if result is :replaced(evicted) {
+  claim if result is none { @cargo == old @cargo + [old message] }
+  claim if result is some(evicted) {
     any at in 0..(old @cargo).size {
       (old @cargo)[at] == evicted
         and @cargo == (old @cargo)[..at] + (old @cargo)[at + 1..] + [old message]
@@ -201,17 +201,16 @@ pub fn Mailbag.stow(
     }
   }
 
-  if not @has_place_for(message, score_of) { return :refused }
   if @cargo.size < @room {
     @cargo.push(message)
-    return :stowed
+    return none
   }
 
   // Of equals, the one that came first goes, since it has had the most chances to be passed on.
   weakest = @cargo.find_min_by(held => rank(held, score_of)) else panic("one ranks lower")
   evicted = @cargo.remove(weakest)
   @cargo.push(message)
-  :replaced(evicted)
+  evicted
 }
 
 // Adds these receipts, drops the messages that they're for, and returns those messages.

@@ -7,45 +7,51 @@ fn score(destination: RadioId) -> Score {
 
 fn message(id: Size, destination: RadioId) -> Message { Message { id: MessageId(id), destination } }
 
+// Expects the bag to have a place for the message, and returns what it evicts.
+fn Mailbag.accept(edit self, take newcomer: Message) -> Message? {
+  expect @refusal(newcomer, score) is none
+  @stow(newcomer, score)
+}
+
 test "a full bag evicts the longest carried of its lowest scores, and only for a better one" {
   var bag = Mailbag(3)
-  expect bag.stow(message(0, near), score) == :stowed
-  expect bag.stow(message(1, far), score) == :stowed
-  expect bag.stow(message(2, far), score) == :stowed
-  expect bag.stow(message(3, far), score) == :refused
-  expect bag.stow(message(4, near), score) == :replaced(message(1, far))
+  expect bag.accept(message(0, near)) is none
+  expect bag.accept(message(1, far)) is none
+  expect bag.accept(message(2, far)) is none
+  expect bag.refusal(message(3, far), score) == :no_room
+  expect bag.accept(message(4, near)) == message(1, far)
   expect bag.cargo == [message(0, near), message(2, far), message(4, near)]
 }
 
 test "a radio's own messages take no room and are never evicted" {
   var bag = Mailbag(1)
   bag.write(message(0, far))
-  expect bag.stow(message(1, far), score) == :stowed
-  expect bag.stow(message(2, near), score) == :replaced(message(1, far))
+  expect bag.accept(message(1, far)) is none
+  expect bag.accept(message(2, near)) == message(1, far)
   expect bag.held_ids() == Set.of([MessageId(0), MessageId(2)])
 }
 
 test "a bag with no room carries nothing for others" {
   var bag = Mailbag(0)
-  expect bag.stow(message(0, near), score) == :refused
+  expect bag.refusal(message(0, near), score) == :no_room
 }
 
 test "a message isn't held twice" {
   var bag = Mailbag(3)
   bag.write(message(0, far))
-  expect bag.stow(message(0, far), score) == :refused
-  expect bag.stow(message(1, far), score) == :stowed
-  expect bag.stow(message(1, far), score) == :refused
+  expect bag.refusal(message(0, far), score) == :has_copy
+  expect bag.accept(message(1, far)) is none
+  expect bag.refusal(message(1, far), score) == :has_copy
 }
 
 test "a receipt drops its message and keeps it out" {
   var bag = Mailbag(3)
   bag.write(message(0, far))
-  expect bag.stow(message(1, far), score) == :stowed
-  expect bag.stow(message(2, far), score) == :stowed
+  expect bag.accept(message(1, far)) is none
+  expect bag.accept(message(2, far)) is none
   expect bag.add_receipts(BitSet.of([0, 1, 70])) == [message(0, far), message(1, far)]
   expect bag.held_ids() == Set.of([MessageId(2)])
-  expect bag.stow(message(each(0, 1, 70), near), score) == :refused
+  expect bag.refusal(message(each(0, 1, 70), near), score) == :has_receipt
 }
 
 fn urgent(id: Size, destination: RadioId) -> Message {
@@ -54,20 +60,20 @@ fn urgent(id: Size, destination: RadioId) -> Message {
 
 test "an urgent message ranks above every ordinary one, and by score among its own kind" {
   var bag = Mailbag(3)
-  expect bag.stow(urgent(0, far), score) == :stowed
-  expect bag.stow(message(1, near), score) == :stowed
-  expect bag.stow(message(2, far), score) == :stowed
-  expect bag.stow(urgent(3, far), score) == :replaced(message(2, far))
-  expect bag.stow(urgent(4, far), score) == :replaced(message(1, near))
-  expect bag.stow(message(5, near), score) == :refused
-  expect bag.stow(urgent(6, far), score) == :refused
-  expect bag.stow(urgent(7, near), score) == :replaced(urgent(0, far))
+  expect bag.accept(urgent(0, far)) is none
+  expect bag.accept(message(1, near)) is none
+  expect bag.accept(message(2, far)) is none
+  expect bag.accept(urgent(3, far)) == message(2, far)
+  expect bag.accept(urgent(4, far)) == message(1, near)
+  expect bag.refusal(message(5, near), score) == :no_room
+  expect bag.refusal(urgent(6, far), score) == :no_room
+  expect bag.accept(urgent(7, near)) == urgent(0, far)
 }
 
 test "an urgent message doesn't evict a radio's own ordinary one" {
   var bag = Mailbag(0)
   bag.write(message(0, far))
-  expect bag.stow(urgent(1, near), score) == :refused
+  expect bag.refusal(urgent(1, near), score) == :no_room
 }
 
 test "own messages are dropped by deadline, and the rest are offered in the order written" (
@@ -87,43 +93,43 @@ test "own messages are dropped by deadline, and the rest are offered in the orde
 
 test "a destination that has its share is refused, even with room to spare or a lower rank to evict" {
   var bag = Mailbag(3, share: 2)
-  expect bag.stow(message(0, near), score) == :stowed
-  expect bag.stow(message(1, near), score) == :stowed
-  expect bag.stow(message(2, near), score) == :refused
-  expect bag.stow(message(3, far), score) == :stowed
-  expect bag.stow(message(4, near), score) == :refused
+  expect bag.accept(message(0, near)) is none
+  expect bag.accept(message(1, near)) is none
+  expect bag.refusal(message(2, near), score) == :over_share
+  expect bag.accept(message(3, far)) is none
+  expect bag.refusal(message(4, near), score) == :over_share
   expect bag.cargo == [message(0, near), message(1, near), message(3, far)]
 }
 
 test "a destination that's below its share evicts as usual" {
   var bag = Mailbag(2, share: 2)
-  expect bag.stow(message(0, far), score) == :stowed
-  expect bag.stow(message(1, far), score) == :stowed
-  expect bag.stow(message(2, near), score) == :replaced(message(0, far))
+  expect bag.accept(message(0, far)) is none
+  expect bag.accept(message(1, far)) is none
+  expect bag.accept(message(2, near)) == message(0, far)
 }
 
 test "a radio's own messages neither count toward its share nor are stopped by it" {
   var bag = Mailbag(3, share: 1)
   bag.write(message(0, far))
-  expect bag.stow(message(1, far), score) == :stowed
+  expect bag.accept(message(1, far)) is none
   bag.write(message(2, far))
   expect bag.held_ids().size == 3
 }
 
 test "a share doesn't refuse an urgent message while any ordinary one is carried" {
   var bag = Mailbag(3, share: 1)
-  expect bag.stow(message(0, each(far, near)), score) == :stowed
-  expect bag.stow(urgent(1, far), score) == :stowed
-  expect bag.stow(urgent(2, far), score) == :stowed
-  expect bag.stow(urgent(3, far), score) is :replaced(evicted) and evicted.id == MessageId(0)
+  expect bag.accept(message(0, each(far, near))) is none
+  expect bag.accept(urgent(1, far)) is none
+  expect bag.accept(urgent(2, far)) is none
+  expect bag.accept(urgent(3, far)) is some(evicted) and evicted.id == MessageId(0)
 }
 
 test "urgent messages count toward a share, and are held to it if no ordinary one is carried" {
   var bag = Mailbag(2, share: 1)
   bag.write(message(0, far))
-  expect bag.stow(urgent(1, near), score) == :stowed
-  expect bag.stow(message(2, near), score) == :refused
-  expect bag.stow(urgent(3, near), score) == :refused
-  expect bag.stow(urgent(4, far), score) == :stowed
-  expect bag.stow(urgent(5, near), score) == :refused
+  expect bag.accept(urgent(1, near)) is none
+  expect bag.refusal(message(2, near), score) == :over_share
+  expect bag.refusal(urgent(3, near), score) == :over_share
+  expect bag.accept(urgent(4, far)) is none
+  expect bag.refusal(urgent(5, near), score) == :over_share
 }

@@ -6,7 +6,7 @@ import ./journal { Delivery, Eviction, Happening, Journal }
 import ./messages { Message, MessageId }
 import ./minutes { Minute }
 import ./packets { Content, Packet }
-import ./radio { Arrival, Radio, Transfer }
+import ./radio { Arrival, Radio, Transfer, gets_second_try }
 import ./score_book { RadioId }
 import ./season { Letter, Pair, Percent, RadioSetup }
 
@@ -172,27 +172,26 @@ pub fn Network.exchange(edit self) {
 
   // A radio may evict a message that it has just sent on, so evictions are recorded last.
   var evictions = List<(MessageId, Eviction)>()
-  kept_out = @hand_over_copies(in_flight, edit evictions)
-
-  // An ordinary copy that came after these has opened the share to them.
-  _ = @hand_over_copies(kept_out, edit evictions)
+  second_tries = @hand_over_copies(in_flight, edit evictions)
+  _ = @hand_over_copies(second_tries, edit evictions)
   for (id, eviction) in evictions { @journal.record(@now, id, :evicted(eviction)) }
 }
 
-// Adds any evictions to the list, and returns the urgent copies that a share refused.
+// Adds any evictions to the list, and returns the copies that get a second try.
 fn Network.hand_over_copies(
   edit self,
   take copies: List<(RadioId, Transfer)>,
   edit evictions: List<(MessageId, Eviction)>,
 ) -> List<(RadioId, Transfer)> {
-  var kept_out = List<(RadioId, Transfer)>()
+  var second_tries = List<(RadioId, Transfer)>()
   for (taker, transfer) in take copies {
-    if transfer.message.is_urgent and @radio(taker).bag.is_shut_out(transfer.message) {
-      kept_out.push((taker, transfer))
+    arrival = @hand_over(taker, transfer)
+    if arrival is :refused(refusal) and gets_second_try(transfer, refusal) {
+      second_tries.push((taker, transfer))
       continue
     }
 
-    :carried(hop, some(loser)) = @hand_over(taker, transfer) else continue
+    :carried(hop, some(loser)) = arrival else continue
     eviction = Eviction {
       radio: taker,
       score: @radio(taker).book.carrier_score(loser.destination),
@@ -204,7 +203,7 @@ fn Network.hand_over_copies(
     evictions.push((loser.id, eviction))
   }
 
-  kept_out
+  second_tries
 }
 
 // Visits the position of each channel that needs this round in this minute.
@@ -276,7 +275,7 @@ fn Network.hand_over(edit self, taker: RadioId, transfer: Transfer) -> Arrival {
   Transfer { giver, message, .. } = transfer
   arrival = @radio(taker).receive(transfer)
   happening: Happening = match arrival {
-    :refused => return arrival
+    :refused(_) => return arrival
     :delivered => {
       giver_score = @radio(giver).book.score(taker)
       :delivered(Delivery { giver, giver_score, path: message.path })

@@ -8,7 +8,7 @@
 part flicker
 
 import bitset { BitSet }
-import ./mailbag { Mailbag, Receipts, Share, has_receipt }
+import ./mailbag { Mailbag, Receipts, Refusal, Share, has_receipt }
 import ./messages { Hop, Message, MessageId, has_come }
 import ./minutes { Minute }
 import ./score_book { RadioId, ScoreBook, Scores, score_for }
@@ -22,7 +22,7 @@ pub data Transfer { giver: RadioId, giver_score: Score, message: Message }
 pub data Heard { is_new_meeting: Bool, has_learned: Bool, dropped: List<Message> }
 
 // What became of a Transfer.
-pub type Arrival = delivered | carried(hop: Hop, evicted: Message?) | refused
+pub type Arrival = delivered | carried(hop: Hop, evicted: Message?) | refused(Refusal)
 
 pub type Radio { pub readonly id: RadioId, pub readonly book: ScoreBook, pub readonly bag: Mailbag }
   claim @book.owner == @id
@@ -282,13 +282,35 @@ spec fn Radio.ranks_above(self, a: Message, b: Message) -> Bool {
   mailbag.outranks(a, b, other => @book.carrier_score(other))
 }
 
-// The taker compares the scores again, since its Summary may have been out of date.
+// Returns why the radio won't take this as a delivery or a copy, or none if it will. It compares
+// the scores again, since its Summary may have been out of date.
+fn Radio.refusal(self, transfer: Transfer) -> Refusal? {
+  message = transfer.message
+  if has_receipt(@bag.receipts, message.id) { return :has_receipt }
+  if has_come(message.deadline, @book.now) { return :too_late }
+  if message.destination == @id { return none }
+  if @bag.refusal(message, other => @book.carrier_score(other)) is some(refusal) { return refusal }
+  if @book.carrier_score(message.destination) <= transfer.giver_score { return :no_better_score }
+  none
+}
+
+pub fn Radio.would_take(self, transfer: Transfer) -> Bool { @refusal(transfer) is none }
+
+// Whether a refused copy is to be received again once the minute's others have all arrived, since
+// an ordinary one among them would open the share to it.
+pub fn gets_second_try(transfer: Transfer, refusal: Refusal) -> Bool {
+  transfer.message.is_urgent and refusal is :over_share
+}
+
 pub fn Radio.receive(edit self, transfer: Transfer) -> Arrival {
   spec id = transfer.message.id
   spec destination = transfer.message.destination
   spec is_late = transfer.message.deadline is some(deadline) and deadline <= (old @book).now
   spec is_over_share =
     (old @bag).has_share_of(destination) and not (old @bag).owes_room_to(transfer.message)
+
+  // The network relies on this to tell which copies matter.
+  claim (result is not :refused(_)) == (old self).would_take(transfer)
 
   // A message is delivered only to its destination, only once and only before its deadline.
   claim (result is :delivered)
@@ -344,7 +366,7 @@ pub fn Radio.receive(edit self, transfer: Transfer) -> Arrival {
   }
 
   // **Shares.** A destination that has its share gets no more, unless urgent mail is owed the room.
-  claim if destination != @id and is_over_share { result is :refused }
+  claim if destination != @id and is_over_share { result is :refused(_) }
 
   // It never takes a second copy, and loses only the message that it reports as evicted.
   claim if result is :carried(_, evicted) {
@@ -367,7 +389,7 @@ pub fn Radio.receive(edit self, transfer: Transfer) -> Arrival {
   // **Urgent mail** never makes way for ordinary mail, and is never turned away for want of room
   // that ordinary mail is taking.
   claim if result is :carried(_, some(evicted)) and evicted.is_urgent { transfer.message.is_urgent }
-  claim if result is :refused
+  claim if result is :refused(_)
       and transfer.message.is_urgent
       and (old @bag.cargo).any(held => not held.is_urgent) {
     @book.carrier_score(destination) <= transfer.giver_score
@@ -382,52 +404,27 @@ pub fn Radio.receive(edit self, transfer: Transfer) -> Arrival {
   }
 
   claim identical(@book, old @book)
-  claim if result is :refused { identical(self, old self) }
-  claim if has_receipt(old @bag.receipts, id) or is_late { result is :refused }
+  claim if result is :refused(_) { identical(self, old self) }
+  claim if has_receipt(old @bag.receipts, id) or is_late { result is :refused(_) }
+
+  if @refusal(transfer) is some(refusal) { return :refused(refusal) }
 
   message = transfer.message
-  if has_receipt(@bag.receipts, message.id) { return :refused }
-  if has_come(message.deadline, @book.now) { return :refused }
   if message.destination == @id {
     _ = @bag.add_receipts(BitSet.of([Int(message.id)]))
     return :delivered
   }
-
-  taker_score = @book.carrier_score(message.destination)
-  if taker_score <= transfer.giver_score { return :refused }
 
   hop = Hop {
     at: @book.now,
     giver: transfer.giver,
     giver_score: transfer.giver_score,
     taker: @id,
-    taker_score,
+    taker_score: @book.carrier_score(message.destination),
   }
 
   kept = Message { ..message, path: message.path + [hop] }
-  match @bag.stow(kept, other => @book.carrier_score(other)) {
-    :stowed => :carried(hop, none)
-    :replaced(evicted) => :carried(hop, evicted)
-    :refused => :refused
-  }
-}
-
-// Whether `receive` would take this, as a copy or a delivery.
-pub fn Radio.would_take(self, transfer: Transfer) -> Bool {
-  message = transfer.message
-  if has_receipt(@bag.receipts, message.id) { return false }
-  if has_come(message.deadline, @book.now) { return false }
-  if message.destination == @id { return true }
-  @book.carrier_score(message.destination) > transfer.giver_score
-    and @bag.has_place_for(message, other => @book.carrier_score(other))
-}
-
-// This is a proof, which nothing calls. The network relies on it to tell which copies matter.
-pub fn takes_what_it_would(take radio: Radio, transfer: Transfer) -> Bool {
-  claim result
-
-  would_take = radio.would_take(transfer)
-  would_take == (radio.receive(transfer) is not :refused)
+  :carried(hop, @bag.stow(kept, other => @book.carrier_score(other)))
 }
 
 // **Between two radios.** A copy is offered exactly when the taker lacks it and its real score

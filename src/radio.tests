@@ -36,7 +36,7 @@ test "a letter goes to the better carrier and then to its destination" {
   delivery = only(truck.deliveries(camp_id))
   expect delivery.message.path == [hop]
   expect camp.receive(delivery) == :delivered
-  expect camp.receive(delivery) == :refused
+  expect camp.receive(delivery) == :refused(:has_receipt)
 }
 
 test "an equal score isn't enough" {
@@ -47,7 +47,7 @@ test "an equal score isn't enough" {
   expect truck.receive(only(town.offers(truck.summary()))) is :carried(_, _)
   expect rival.book.score(camp_id) == truck.book.score(camp_id)
   expect truck.offers(rival.summary()).is_empty()
-  expect rival.receive(only(truck.deliveries(camp_id))) == :refused
+  expect rival.receive(only(truck.deliveries(camp_id))) == :refused(:no_better_score)
 }
 
 test "two radios that are in range of the destination tie, whatever they've learned" {
@@ -57,7 +57,7 @@ test "two radios that are in range of the destination tie, whatever they've lear
   greet(edit town, edit camp)
   expect town.book.score(camp_id) > mast.book.score(camp_id)
   expect town.offers(mast.summary()).is_empty()
-  expect mast.receive(only(town.deliveries(camp_id))) == :refused
+  expect mast.receive(only(town.deliveries(camp_id))) == :refused(:no_better_score)
 
   town.link_down(camp_id)
   expect mast.receive(only(town.offers(mast.summary()))) is :carried(_, none)
@@ -67,7 +67,7 @@ test "a copy is refused if the taker's score has faded since its summary" {
   var (town, truck, _) = acquainted()
   offer = only(town.offers(truck.summary()))
   truck.advance_to(1_000_000)
-  expect truck.receive(offer) == :refused
+  expect truck.receive(offer) == :refused(:no_better_score)
 }
 
 test "a receipt travels in hellos, and stops both giving and taking" {
@@ -75,7 +75,7 @@ test "a receipt travels in hellos, and stops both giving and taking" {
   offer = only(town.offers(truck.summary()))
   expect camp.receive(only(town.deliveries(camp_id))) == :delivered
   expect truck.hear(camp.hello()).has_learned
-  expect truck.receive(offer) == :refused
+  expect truck.receive(offer) == :refused(:has_receipt)
 
   expect town.hear(truck.hello()).dropped == [offer.message]
   expect town.offers(truck.summary()).is_empty() and town.deliveries(camp_id).is_empty()
@@ -113,6 +113,6 @@ test "a letter is kept until the minute of its deadline, and nobody takes it fro
 
   truck.advance_to(30)
   camp.advance_to(30)
-  expect truck.receive(offer) == :refused and camp.receive(offer) == :refused
+  expect truck.receive(offer) == :refused(:too_late) and camp.receive(offer) == :refused(:too_late)
   expect not has_receipt(town.bag.receipts, letter) and not has_receipt(camp.bag.receipts, letter)
 }
