@@ -97,13 +97,30 @@ pub fn Mailbag.held_ids(self) -> Set<MessageId> {
   ids
 }
 
-// Returns copies of the held messages that are wanted, with the radio's own first, in the order
-// that they were written.
+// Returns copies of the held messages that are wanted, in no particular order.
 pub fn Mailbag.select(self, is_wanted: fn(Message) -> Bool) -> List<Message> {
-  var own = @own().filter(is_wanted)
-  own.sort_by(message => message.id)
-  own + @cargo.filter(is_wanted)
+  @own().filter(is_wanted) + @cargo.filter(is_wanted)
 }
+
+// **The order of offers.** The radio's own messages go as they were written, and then its cargo as
+// it came. But the oldest of a backlog would expire on the road, so ordinary messages that have
+// deadlines go last, and newest first.
+pub fn Mailbag.select_in_offering_order(
+  self,
+  is_wanted: pure fn(Message) -> Bool,
+) -> List<Message> {
+  claim every message: Message {
+    result.has(message) == ((@own().has(message) or @cargo.has(message)) and is_wanted(message))
+  }
+
+  own = @own().filter(message => not goes_last(message) and is_wanted(message))
+  cargo = @cargo.filter(message => not goes_last(message) and is_wanted(message))
+  last = @select(message => goes_last(message) and is_wanted(message))
+  own.sorted_by(message => message.id) + cargo + last.sorted_by(message => -Int(message.id))
+}
+
+// Every ordinary message has a deadline with `--expire`, and none does without it.
+fn goes_last(message: Message) -> Bool { not message.is_urgent and message.deadline is not none }
 
 pub fn Mailbag.write(edit self, take message: Message) {
   require not has_receipt(@receipts, message.id)

@@ -76,19 +76,40 @@ test "an urgent message doesn't evict a radio's own ordinary one" {
   expect bag.refusal(urgent(1, near), score) == :no_room
 }
 
-test "own messages are dropped by deadline, and the rest are offered in the order written" (
+test "own messages are dropped by deadline, and the rest are offered in order" (
   deadlines: List<u8?>,
   now: u8,
 ) {
+  is_urgent = each(false, true)
   written = List.filled_by(deadlines.size, id => {
-    Message { ..message(id, far), deadline: deadlines[id].map(at => Minute(at)) }
+    Message { ..message(id, far), is_urgent, deadline: deadlines[id].map(at => Minute(at)) }
   })
 
   var bag = Mailbag(0)
   for letter in written { bag.write(letter) }
   expect bag.drop_expired(now).sorted_by(held => held.id)
     == written.filter(held => held.deadline is some(at) and at <= now)
-  expect bag.select(_ => true) == written.filter(held => (held.deadline else 256) > now)
+
+  kept = written.filter(held => (held.deadline else 256) > now)
+  expect bag.select_in_offering_order(_ => true)
+    == if is_urgent {
+      kept
+    } else {
+      kept.filter(held => held.deadline is none)
+        + kept.filter(held => held.deadline is not none).reversed()
+    }
+}
+
+test "own messages are offered before cargo, but ordinary ones with deadlines last and newest first" {
+  expiring = List.filled_by(6, id => Message { ..message(id, far), deadline: 100 + id })
+  var bag = Mailbag(4)
+  for own in [message(0, far), expiring[2], urgent(3, far), expiring[5]] { bag.write(own) }
+  for other in [urgent(7, far), expiring[1], message(6, far), expiring[4]] {
+    expect bag.accept(other) is none
+  }
+
+  expect bag.select_in_offering_order(_ => true).map(held => Int(held.id))
+    == [0, 3, 7, 6, 5, 4, 2, 1]
 }
 
 test "a destination that has its share is refused, even with room to spare or a lower rank to evict" {

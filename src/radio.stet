@@ -227,12 +227,6 @@ pub fn Radio.summary(self) -> Summary {
   Summary { from: @id, carrier_scores: @book.carrier_scores(), held: @bag.held_ids() }
 }
 
-// The oldest of a backlog would expire on the road, so ordinary messages that have deadlines go
-// last, and newest first. They all have one with `--expire`, and none does without it.
-fn turn_to_offer(message: Message) -> (Bool, Int) {
-  if message.is_urgent or message.deadline is none { (false, 0) } else { (true, -Int(message.id)) }
-}
-
 // Returns the answer to a Summary.
 pub fn Radio.offers(self, peer: Summary) -> List<Transfer> {
   claim every sent in result { @is_honest(sent) }
@@ -269,12 +263,11 @@ pub fn Radio.offers(self, peer: Summary) -> List<Transfer> {
     }
   }
 
-  var wanted = @bag.select(message => {
+  wanted = @bag.select_in_offering_order(message => {
     score_for(peer.carrier_scores, message.destination) > @book.carrier_score(message.destination)
       and not peer.held.has(message.id)
   })
 
-  wanted.sort_by(turn_to_offer)
   wanted.map(message => @transfer(message))
 }
 
