@@ -183,7 +183,7 @@ fn Network.hand_over_copies(
   take copies: List<(RadioId, Transfer)>,
   edit evictions: List<(MessageId, Eviction)>,
 ) -> List<(RadioId, Transfer)> {
-  var second_tries = List<(RadioId, Transfer)>()
+  var second_tries = List<(RadioId, Transfer)>(), worth_trying = 0
   for (taker, transfer) in take copies {
     arrival = @hand_over(taker, transfer)
     if arrival is :refused(refusal) and gets_second_try(transfer, refusal) {
@@ -191,7 +191,9 @@ fn Network.hand_over_copies(
       continue
     }
 
-    :carried(hop, some(loser)) = arrival else continue
+    :carried(hop, evicted) = arrival else continue
+    worth_trying = second_tries.size
+    loser = evicted else continue
     eviction = Eviction {
       radio: taker,
       score: @radio(taker).book.carrier_score(loser.destination),
@@ -203,6 +205,8 @@ fn Network.hand_over_copies(
     evictions.push((loser.id, eviction))
   }
 
+  // One that was refused after the last copy was taken would only be refused again.
+  second_tries.truncate(worth_trying)
   second_tries
 }
 
