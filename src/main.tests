@@ -1,22 +1,14 @@
 // These tests run the real main on a simulated machine.
 import server/scenarios { CommandResult, run_command, start_command }
-
-const first_days: [u8] = embed "../seasons/first-days.txt"
-const first_days_report: [u8] = embed "../test/first-days.out"
-
-fn with_tool(scene: fn()) {
-  scenarios.run(main, autostart: false, () => {
-    scenarios.write_file("season", first_days)
-    scene()
-  })
+import ./cases/tool {
+  expect_bad_command, expect_bad_season, expect_first_story, expect_output, refusal, with_tool,
 }
+
+const first_days_report: [u8] = embed "../test/first-days.out"
 
 test "the report has each path, the scores behind each handoff and the final scores"
     with scenarios {
-  with_tool(() => {
-    expect run_command("play season --scores")
-      == CommandResult { stdout: first_days_report.utf8_lossy() }
-  })
+  expect_output("play season --scores", "", first_days_report.utf8_lossy().trim_suffix("\n"))
 }
 
 test "a wipe can lose a message, or let its destination take it again" with scenarios {
@@ -33,7 +25,7 @@ test "a wipe can lose a message, or let its destination take it again" with scen
     1 06:50 meet town camp 5m
     """
 
-  stdout = """
+  expect_output("play -", input, """
     Message 1, town to camp
       Delivered in 20m by town > truck > camp
         day 1 06:10  written on town
@@ -49,12 +41,7 @@ test "a wipe can lose a message, or let its destination take it again" with scen
         day 1 06:45  camp was wiped and lost it
 
     Delivered 1 of 2 messages, with a median wait of 20m. 1 handoff to carriers, 0 evictions.
-
-    """
-
-  with_tool(() => {
-    expect run_command("play -", input: input) == CommandResult { stdout }
-  })
+    """)
 }
 
 test "a radio that passes a message on and evicts it in one minute does so in that order"
@@ -75,29 +62,14 @@ test "a radio that passes a message on and evicts it in one minute does so in th
     1 07:30 meet truck pack 1m
     """
 
-  story = """
+  expect_first_story("play -", input, """
     Message 1, town to lake
       Not delivered, and still held by town, pack
         day 1 05:10  written on town
         day 1 05:20  town (450) copied it to truck (3000)
         day 1 07:30  truck (2940) copied it to pack (3000)
         day 1 07:30  truck (2940) evicted it for message 2 (3000)
-    """
-
-  with_tool(() => {
-    expect run_command("play -", input: input).stdout.cut_text("\n\n").0 == story
-  })
-}
-
-fn expect_output(command: Str, input: Str, lines: Str) {
-  with_tool(() => {
-    expect run_command(command, input: input) == CommandResult { stdout: "{lines}\n" }
-  })
-}
-
-// Expects this whole report from `play --scores`.
-fn expect_report(input: Str, report_lines: Str) {
-  expect_output("play - --scores", input, report_lines)
+    """)
 }
 
 test "a mast that's in range of the camp beats a truck that has met it more often" with scenarios {
@@ -113,7 +85,7 @@ test "a mast that's in range of the camp beats a truck that has met it more ofte
     9 09:00 meet truck camp 30m
     """
 
-  expect_report(input, """
+  expect_output("play - --scores", input, """
     Message 1, truck to camp: Seedlings arrive on Friday
       Delivered in 1h 1m by truck > mast > camp
         day 2 16:00  written on truck
@@ -145,7 +117,7 @@ test "a mast isn't in range during a flicker, and is in the minute that it ends"
     1 09:12 meet truck mast 30m
     """
 
-  expect_report(input, """
+  expect_output("play - --scores", input, """
     Message 1, truck to camp: Sent in a break
       Delivered in 9m by truck > mast > camp
         day 1 09:11  written on truck
@@ -179,7 +151,7 @@ test "a mast passes a message on in the minute that it goes out of range" with s
     1 11:00 meet truck camp 5m
     """
 
-  expect_report(input, """
+  expect_output("play - --scores", input, """
     Message 1, pack to camp: Just too late for the mast
       Delivered in 2h 45m by pack > mast > truck > camp
         day 1 08:15  written on pack
@@ -217,7 +189,7 @@ test "being in range decides an eviction, and makes no room" with scenarios {
     1 08:30 meet pack mast 5m
     """
 
-  expect_report(input, """
+  expect_output("play - --scores", input, """
     Message 1, pack to town: Send propane
       Not delivered, and still held by mast, pack
         day 1 07:00  written on pack
@@ -261,7 +233,7 @@ test "a contact that loses everything is no link, but the season lasts until it 
     3 09:00 meet truck camp 5m
     """
 
-  expect_report(input, """
+  expect_output("play - --scores", input, """
     Message 1, pack to camp: The truck is not in range
       Not delivered, and still held by pack
         day 2 11:00  written on pack
@@ -277,29 +249,21 @@ test "a contact that loses everything is no link, but the season lasts until it 
 }
 
 test "an empty season has only totals" with scenarios {
-  with_tool(() => {
-    expect run_command("play -", input: "") == CommandResult {
-      stdout: "Delivered 0 of 0 messages. 0 handoffs to carriers, 0 evictions.\n",
-    }
-  })
+  expect_output("play -", "", "Delivered 0 of 0 messages. 0 handoffs to carriers, 0 evictions.")
 }
 
 test "a season that's wrong exits with 1, and one that can't be read with 2" with scenarios {
+  expect_bad_season("radio a\n1 06:00 send a b\n", "line 2: radio b hasn't been declared")
+  expect_bad_command("play x", "\"x\": no such file or folder")
   with_tool(() => {
-    expect run_command("play -", input: "radio a\n1 06:00 send a b\n")
-      == CommandResult { exit_code: 1, stderr: "meets: line 2: radio b hasn't been declared\n" }
-
     scenarios.write_file("binary", [u8(0xff)])
-    expect run_command("play binary")
-      == CommandResult { exit_code: 1, stderr: "meets: the season isn't UTF-8 text\n" }
-    expect run_command("play x")
-      == CommandResult { exit_code: 2, stderr: "meets: \"x\": no such file or folder\n" }
+    expect run_command("play binary") == refusal(1, "the season isn't UTF-8 text")
   })
 }
 
 test "a season may use the last minute of day 3660, and no more" with scenarios {
   input = "radio a\nradio b\n3660 23:59 send a b Last call\n3660 23:59 meet a b 1m\n"
-  stdout = """
+  expect_output("play - --scores", input, """
     Message 1, a to b: Last call
       Delivered in 0m by a > b
         day 3660 23:59  written on a
@@ -312,15 +276,10 @@ test "a season may use the last minute of day 3660, and no more" with scenarios 
               a         b
     a         -  3000 (1)
     b  3000 (1)         -
-
-    """
+    """)
 
   too_long = "radio a\nradio b\n1 09:00 send a b\n3660 23:59 meet a b 2m\n"
-  with_tool(() => {
-    expect run_command("play - --scores", input: input) == CommandResult { stdout }
-    expect run_command("play -", input: too_long)
-      == CommandResult { exit_code: 1, stderr: "meets: line 4: a season has to end by day 3660\n" }
-  })
+  expect_bad_season(too_long, "line 4: a season has to end by day 3660")
 }
 
 test "a reader that goes away ends the tool with 141" with scenarios {
@@ -337,17 +296,17 @@ test "a made-up season can be played" with scenarios {
     expect made_up.starts_with("radio town room 40\n") and made_up.contains("\n5 ")
     played = run_command("play -", input: made_up)
     expect played.exit_code == 0 and played.stdout.starts_with("Message 1, ")
-    expect run_command("sample --days -1").exit_code == 2
   })
 }
 
-test "a made-up season has at most 3650 days" with scenarios {
+test "a made-up season has from 0 to 3650 days" with scenarios {
   with_tool(() => {
     expect run_command("sample --days 3650").stdout.contains("\n3650 ")
-    stderr = "meets: --days must be 0 to 3650 (see --help)\n"
-    expect run_command("sample --days 3651") == CommandResult { exit_code: 2, stderr }
-    expect run_command("sample --days 70000") == CommandResult { exit_code: 2, stderr }
   })
+
+  for days in [-1, 3651, 70_000] {
+    expect_bad_command("sample --days {days}", "--days must be 0 to 3650 (see --help)")
+  }
 }
 
 // Some of these differ only in their sign or their high bits.
@@ -402,24 +361,22 @@ test "each seed makes up its own season, of the length that's asked for" with sc
 test "--expire gives a message a deadline, which is from 1m to 3660d after it's written"
     with scenarios {
   input = "radio town\nradio camp\n1 09:00 send town camp Hello\n1 09:01 meet town camp 1m\n"
-  story = """
+  expect_first_story("play - --expire 1m", input, """
     Message 1, town to camp, due before day 1 09:01: Hello
       Missed its deadline
         day 1 09:00  written on town
         day 1 09:01  town dropped it at its deadline
-    """
+    """)
 
   with_tool(() => {
-    expect run_command("play - --expire 1m", input: input).stdout.cut_text("\n\n").0 == story
     expect run_command("play - --expire 3660d", input: input).stdout
       .starts_with("Message 1, town to camp, due before day 3661 09:00: Hello\n  Delivered in 1m ")
-
-    stderr = "meets: --expire must be a length from 1m to 3660d (see --help)\n"
-    for length in ["3661d", "0m", "90s", "6"] {
-      expect run_command("play - --expire {length}", input: input)
-        == CommandResult { exit_code: 2, stderr }
-    }
   })
+
+  problem = "--expire must be a length from 1m to 3660d (see --help)"
+  for length in ["3661d", "0m", "90s", "6"] {
+    expect_bad_command("play season --expire {length}", problem)
+  }
 }
 
 test "a meeting in the minute of the deadline is too late, and even a radio that's off drops it"
@@ -561,10 +518,7 @@ test "--expire frees the room that stale mail takes, and urgent mail keeps its o
 
 test "an urgent message needs a length" with scenarios {
   input = "radio town\nradio camp\n1 09:00 urgent town camp Bear on the east block\n"
-  stderr = "meets: line 3: expected a length from 1m to 3660d\n"
-  with_tool(() => {
-    expect run_command("play -", input: input) == CommandResult { exit_code: 1, stderr }
-  })
+  expect_bad_season(input, "line 3: expected a length from 1m to 3660d")
 }
 
 test "--expire adds no totals to a season that has no messages" with scenarios {
@@ -958,10 +912,7 @@ test "a share may be larger than the room" with scenarios {
 
 test "a share of 0 is a mistake in the season" with scenarios {
   input = "radio town\nradio truck room 4 share 0\n"
-  stderr = "meets: line 2: expected a number of messages after share, and at least 1\n"
-  with_tool(() => {
-    expect run_command("play -", input: input) == CommandResult { exit_code: 1, stderr }
-  })
+  expect_bad_season(input, "line 2: expected a number of messages after share, and at least 1")
 }
 
 test "a share that ordinary mail has filled doesn't shut out an urgent message" with scenarios {
