@@ -15,6 +15,30 @@ test "an empty season has only totals" with scenarios {
   expect_output("play -", "", "Delivered 0 of 0 messages. 0 handoffs to carriers, 0 evictions.")
 }
 
+test "a season may be saved on Windows, and have its events in any order" with scenarios {
+  input = "\u{feff}# Saved on Windows, and out of order.\r\nradio town\r\nradio camp\r\n\r\n"
+    + "2 06:00 meet town camp 2h\r\n"
+    + "1 09:00 send town camp   Box #4   is short\r\n"
+    + "1 08:00 off town 23h\r\n"
+    + "1 08:30 send camp town Send propane\r\n"
+
+  expect_output("play -", input, """
+    Message 1, camp to town: Send propane
+      Delivered in 22h 30m by camp > town
+        day 1 08:30  written on camp
+      * day 2 07:00  camp (3000) delivered it
+        day 2 07:00  camp got the receipt and dropped it
+
+    Message 2, town to camp: Box #4 is short
+      Delivered in 22h 0m by town > camp
+        day 1 09:00  written on town
+      * day 2 07:00  town (3000) delivered it
+        day 2 07:00  town got the receipt and dropped it
+
+    Delivered 2 of 2 messages, with a median wait of 22h 0m. 0 handoffs to carriers, 0 evictions.
+    """)
+}
+
 test "a season that's wrong exits with 1, and one that can't be read with 2" with scenarios {
   expect_bad_season("radio a\n1 06:00 send a b\n", "line 2: radio b hasn't been declared")
   expect_bad_command("play x", "\"x\": no such file or folder")
@@ -43,6 +67,11 @@ test "a season may use the last minute of day 3660, and no more" with scenarios 
 
   too_long = "radio a\nradio b\n1 09:00 send a b\n3660 23:59 meet a b 2m\n"
   expect_bad_season(too_long, "line 4: a season has to end by day 3660")
+}
+
+test "a radio has to be declared before it's used" with scenarios {
+  input = "radio town\n1 06:00 send town camp\nradio camp\n"
+  expect_bad_season(input, "line 2: radio camp hasn't been declared")
 }
 
 test "an urgent message needs a length" with scenarios {

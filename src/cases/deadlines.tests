@@ -141,5 +141,5 @@ test "--expire frees the room that stale mail takes, and urgent mail keeps its o
 
 test "--expire adds no totals to a season that has no messages" with scenarios {
   totals = "Delivered 0 of 0 messages. 0 handoffs to carriers, 0 evictions."
-  expect_output("play - --expire 1h", "radio town", totals)
+  expect_output("play - --expire 1h", each("radio town", "radio town\n"), totals)
 }

@@ -146,3 +146,34 @@ test "being in range decides an eviction, and makes no room" with scenarios {
     pack   1230 (0)   745 (0)  4977 (2)  2984 (1)         -
     """)
 }
+
+test "a full radio evicts a message in the minute that it leaves its destination's range"
+    with scenarios {
+  input = """
+    radio town
+    radio truck room 1
+    radio camp
+    radio pack
+    1 05:00 meet truck pack 5m
+    1 05:30 meet truck pack 5m
+    1 08:00 meet truck camp 31m
+    1 08:20 meet town truck 30m
+    1 08:30 send town camp Too late for the camp
+    1 08:30 send town pack Your boots came
+    """
+
+  expect_output("play -", input, """
+    Message 1, town to camp: Too late for the camp
+      Not delivered, and still held by town
+        day 1 08:30  written on town
+        day 1 08:30  town (450) copied it to truck (10000)
+        day 1 08:31  truck (3000) evicted it for message 2 (4948)
+
+    Message 2, town to pack: Your boots came
+      Not delivered, and still held by town, truck
+        day 1 08:30  written on town
+        day 1 08:31  town (742) copied it to truck (4948)
+
+    Delivered 0 of 2 messages. 2 handoffs to carriers, 1 eviction.
+    """)
+}

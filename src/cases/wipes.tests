@@ -60,3 +60,51 @@ test "a wipe leaves the share as it was declared" with scenarios {
     Delivered 0 of 2 messages. 1 handoff to carriers, 0 evictions.
     """)
 }
+
+test "a message that comes back to its wiped writer is cargo, and counts toward the share"
+    with scenarios {
+  input = """
+    radio town share 1
+    radio truck
+    radio camp
+    radio pack
+    1 05:00 meet truck camp 5m
+    1 06:00 send town camp Written before the wipe
+    1 06:10 meet town truck 1m
+    1 06:20 send town pack Lost in the wipe
+    1 06:30 wipe town
+    1 07:00 meet town camp 1m
+    1 07:20 meet town camp 1m
+    1 07:30 meet town truck 20m
+    1 07:40 send truck camp No place is left
+    1 08:00 meet town camp 1m
+    1 08:10 wipe camp
+    1 08:20 meet truck camp 1m
+    """
+
+  expect_output("play -", input, """
+    Message 1, town to camp: Written before the wipe
+      Delivered in 2h 0m by town > truck > town > camp
+        day 1 06:00  written on town
+      * day 1 06:10  town (445) copied it to truck (2970)
+        day 1 06:30  town was wiped and lost it
+      * day 1 07:30  truck (2940) copied it to town (5100)
+      * day 1 08:00  town (6534) delivered it
+        day 1 08:00  town got the receipt and dropped it
+        day 1 08:20  truck (5037) delivered it
+        day 1 08:20  truck got the receipt and dropped it
+
+    Message 2, town to pack: Lost in the wipe
+      Not delivered, and no copy is left
+        day 1 06:20  written on town
+        day 1 06:30  town was wiped and lost it
+
+    Message 3, truck to camp: No place is left
+      Delivered in 40m by truck > camp
+        day 1 07:40  written on truck
+      * day 1 08:20  truck (5037) delivered it
+        day 1 08:20  truck got the receipt and dropped it
+
+    Delivered 2 of 3 messages, with a median wait of 40m. 2 handoffs to carriers, 0 evictions.
+    """)
+}
