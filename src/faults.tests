@@ -143,6 +143,20 @@ fn Film.knew(self, radio: Int, now: Int, id: Int) -> Bool {
   now > 0 and @knows(radio, now - 1, id) and not @is_wiped(radio, now)
 }
 
+// Returns the messages that one radio should have offered another in this minute, and that the
+// other still has neither a copy of nor a receipt for. Only a lack of room or a lost packet excuses
+// that.
+fn Film.unmade_copies(self, giver: Int, taker: Int, now: Int) -> List<Message> {
+  radios = @frames[now].radios
+  (radios[giver].bag.own() + radios[giver].bag.cargo).filter(message => {
+    has_just_come = message.path.last()?.at == now
+    is_better = @worth(RadioId(taker), now, message.destination)
+      > @worth(RadioId(giver), now, message.destination)
+    is_known = radios[taker].bag.holds(message.id) or @knows(taker, now, Int(message.id))
+    is_better and not has_just_come and not is_known
+  })
+}
+
 fn Film.played_minutes(self) -> List<Int> {
   List.filled_by(@frames.size, now => now).filter(now => not @frames[now].is_skipped)
 }
@@ -247,6 +261,11 @@ fn directions() -> List<(Int, Int)> {
   everyone.flat_map(radio => everyone.filter(peer => peer != radio).map(peer => (radio, peer)))
 }
 
+// Returns both directions of each link that loses nothing.
+fn Film.sound_directions(self, now: Int) -> List<(Int, Int)> {
+  directions().filter(((a, b)) => @world.link(a, b, now) == 0)
+}
+
 test "under every fault, a flickering link counts once" (seed: Int) {
   set_time_limit(120s)
   film = filmed(seed)
@@ -287,14 +306,8 @@ test "under every fault, a link is tried again until it has nothing left to carr
         expect taker.book.score(other) >= taker.book.score(giver.id) * onward / 20_000
       }
 
-      for message in giver.bag.own() + giver.bag.cargo {
-        expect message.destination != taker.id
-        score = film.worth(taker.id, now, message.destination)
-        is_better = score > film.worth(giver.id, now, message.destination)
-        if is_better and not taker.bag.holds(message.id) {
-          film.expect_no_room(taker, now, message)
-        }
-      }
+      expect (giver.bag.own() + giver.bag.cargo).all(message => message.destination != taker.id)
+      for message in film.unmade_copies(a, b, now) { film.expect_no_room(taker, now, message) }
     }
   }
 }
@@ -320,20 +333,11 @@ test "under every fault, a copy that's due over a sound link is made in that min
   world = each(worlds.flickering_world(seed, losses), worlds.batch_world(seed, losses))
   film = film_of(each_variation(world, seed), seed)
   for now in 1..film.frames.size {
-    for (a, b) in directions().filter(((a, b)) => film.world.link(a, b, now) == 0) {
-      before = film.frames[now - 1].radios[a].bag
-      giver = film.frames[now].radios[a]
-      taker = film.frames[now].radios[b]
-      for message in giver.bag.own() + giver.bag.cargo {
-        // One that has just come waits a minute, and so does one that the taker has just lost.
-        if not before.holds(message.id) or film.is_wiped(a, now) { continue }
+    for (a, b) in film.sound_directions(now) {
+      for message in film.unmade_copies(a, b, now) {
+        // One that the taker has just lost waits a minute.
         if film.frames[now - 1].radios[b].bag.holds(message.id) { continue }
-        if taker.bag.holds(message.id) or film.knows(b, now, Int(message.id)) { continue }
-
-        score = film.worth(taker.id, now, message.destination)
-        if score > film.worth(giver.id, now, message.destination) {
-          film.expect_no_room(taker, now, message)
-        }
+        film.expect_no_room(film.frames[now].radios[b], now, message)
       }
     }
   }
@@ -414,18 +418,9 @@ test "no minute ends with ordinary mail carried and an urgent offer kept out" (s
 
   film = film_of(world, seed)
   for now, frame in film.frames {
-    for (a, b) in directions().filter(((a, b)) => world.link(a, b, now) == 0) {
-      giver = frame.radios[a]
-      taker = frame.radios[b]
-      if taker.bag.cargo.all(held => held.is_urgent) { continue }
-      for message in giver.bag.own() + giver.bag.cargo {
-        is_offered = message.path.last()?.at != now
-          and film.worth(taker.id, now, message.destination)
-            > film.worth(giver.id, now, message.destination)
-        if message.is_urgent and is_offered {
-          expect taker.bag.holds(message.id) or film.knows(b, now, Int(message.id))
-        }
-      }
+    for (a, b) in film.sound_directions(now) {
+      if frame.radios[b].bag.cargo.all(held => held.is_urgent) { continue }
+      expect not film.unmade_copies(a, b, now).any(message => message.is_urgent)
     }
   }
 }
