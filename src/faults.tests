@@ -19,7 +19,7 @@ fn each_variation(world: World, seed: Int) -> World {
 // This checks that the journal could be true, without asking which packets were lost.
 test "under every fault, a copy moves only over a live link from a radio that has it" (seed: Int) {
   set_time_limit(120s)
-  world = each_variation(random_world(seed, [0, 30, 60, 90], :busy), seed)
+  world = each_variation(random_world(:busy, seed, [0, 30, 60, 90]), seed)
   network = replay.play(world.parsed(), seed)
   for story in network.journal.stories {
     // The handoffs that brought each radio its copy.
@@ -76,7 +76,7 @@ data Frame {
 data Film { world: World, frames: List<Frame>, journal: Journal }
 
 fn filmed(seed: Int) -> Film {
-  world = random_world(seed, [0, 30, 60, 90, 100], :busy)
+  world = random_world(:busy, seed, [0, 30, 60, 90, 100])
   film_of(each_variation(world, seed), seed)
 }
 
@@ -314,7 +314,7 @@ test "under every fault, a link is tried again until it has nothing left to carr
 
 test "under every fault, a contact that loses everything changes nothing but the end" (seed: Int) {
   set_time_limit(120s)
-  world = random_world(seed, [0, 30, 60, 90, 100, 100], :busy)
+  world = random_world(:busy, seed, [0, 30, 60, 90, 100, 100])
   without = World { ..world, plans: world.plans.filter(plan => plan.kind is not :meet(100)) }
 
   // The outage links nobody, and makes the second season last as long as the first.
@@ -330,7 +330,7 @@ test "under every fault, a contact that loses everything changes nothing but the
 test "under every fault, a copy that's due over a sound link is made in that minute" (seed: Int) {
   set_time_limit(120s)
   losses = [0, 0, 0, 30, 60, 100]
-  world = each(worlds.flickering_world(seed, losses), worlds.batch_world(seed, losses))
+  world = each(random_world(:flickering, seed, losses), random_world(:batch, seed, losses))
   film = film_of(each_variation(world, seed), seed)
   for now in 1..film.frames.size {
     for (a, b) in film.sound_directions(now) {
@@ -347,7 +347,7 @@ test "under every fault, a copy has its message's urgency and deadline, and goes
   seed: Int,
 ) {
   set_time_limit(120s)
-  world = random_world(seed, [0, 30, 60, 90, 100], :busy).with_deadlines(seed)
+  world = random_world(:busy, seed, [0, 30, 60, 90, 100]).with_deadlines(seed)
   film = film_of(world, seed)
   sends = world.plans.filter(plan => plan.kind is :send | :urgent).sorted_by(plan => plan.at)
   for now, frame in film.frames {
@@ -361,7 +361,7 @@ test "under every fault, a copy has its message's urgency and deadline, and goes
 
 test "under every fault, a deadline that never comes changes only the order of offers" (seed: Int) {
   set_time_limit(120s)
-  tight = random_world(seed, [0, 30, 60, 90, 100], :busy)
+  tight = random_world(:busy, seed, [0, 30, 60, 90, 100])
 
   // The order is the same for any `--expire`, and makes no difference where there's room for all.
   world = each(
@@ -378,7 +378,7 @@ test "under every fault, a deadline that never comes changes only the order of o
 
 test "under every fault, only urgent mail puts a destination over its share" (seed: Int) {
   set_time_limit(120s)
-  world = random_world(seed, [0, 30, 60, 90, 100], :busy).with_shares(seed)
+  world = random_world(:busy, seed, [0, 30, 60, 90, 100]).with_shares(seed)
   film = film_of(each(world, world.with_deadlines(seed)), seed)
   for now in film.played_minutes() {
     for index, share in world.shares {
@@ -395,9 +395,9 @@ test "under every fault, only urgent mail puts a destination over its share" (se
 test "under every fault, a share that's no less than the room changes nothing" (seed: Int) {
   set_time_limit(120s)
   world = each(
-    random_world(seed, [0, 30, 60, 90, 100], :busy),
-    worlds.flickering_world(seed, [0, 30, 60]),
-    worlds.batch_world(seed, [0, 30, 60]),
+    random_world(:busy, seed, [0, 30, 60, 90, 100]),
+    random_world(:flickering, seed, [0, 30, 60]),
+    random_world(:batch, seed, [0, 30, 60]),
   ).with_deadlines(seed)
 
   extra = each(0, 1)
@@ -412,8 +412,8 @@ test "no minute ends with ordinary mail carried and an urgent offer kept out" (s
   set_time_limit(120s)
   losses = [0, 0, 0, 30]
   world = each(
-    worlds.waiting_world(seed, losses),
-    worlds.batch_world(seed, losses).with_deadlines(seed).with_shares(seed),
+    random_world(:waiting, seed, losses),
+    random_world(:batch, seed, losses).with_deadlines(seed).with_shares(seed),
   )
 
   film = film_of(world, seed)
@@ -439,8 +439,8 @@ fn entries_without(story: Story, extra: MessageId) -> List<Entry> {
 test "a message that never leaves its radio changes nothing but the others' numbers" (seed: Int) {
   set_time_limit(120s)
   world = each(
-    worlds.waiting_world(seed, [0]),
-    worlds.batch_world(seed, [0, 0, 0, 100]).with_deadlines(seed).with_shares(seed),
+    random_world(:waiting, seed, [0]),
+    random_world(:batch, seed, [0, 0, 0, 100]).with_deadlines(seed).with_shares(seed),
   )
 
   // The message is for a radio that meets nobody, and is written when something else happens.

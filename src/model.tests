@@ -315,25 +315,25 @@ const all_or_nothing: List<Int> = [0, 0, 0, 0, 0, 100]
 
 test "the whole report of a few hours of flickers is the model's" (seed: Int) {
   set_time_limit(120s)
-  expect_the_models_report(worlds.flickering_world(seed, all_or_nothing), seed)
+  expect_the_models_report(random_world(:flickering, seed, all_or_nothing), seed)
 }
 
 test "the whole report of a busy day is the model's" (seed: Int) {
   set_time_limit(120s)
-  expect_the_models_report(random_world(seed, all_or_nothing, :busy), seed)
+  expect_the_models_report(random_world(:busy, seed, all_or_nothing), seed)
 }
 
 test "the whole report of several quiet days is the model's" (seed: Int) {
   set_time_limit(120s)
-  expect_the_models_report(random_world(seed, all_or_nothing, :quiet), seed)
+  expect_the_models_report(random_world(:quiet, seed, all_or_nothing), seed)
 }
 
 test "with urgent messages and deadlines, the whole report is the model's" (seed: Int) {
   set_time_limit(120s)
   world = each(
-    worlds.flickering_world(seed, all_or_nothing),
-    random_world(seed, all_or_nothing, :busy),
-    random_world(seed, all_or_nothing, :quiet),
+    random_world(:flickering, seed, all_or_nothing),
+    random_world(:busy, seed, all_or_nothing),
+    random_world(:quiet, seed, all_or_nothing),
   )
 
   expect_the_models_report(world.with_deadlines(seed), seed)
@@ -342,9 +342,9 @@ test "with urgent messages and deadlines, the whole report is the model's" (seed
 test "with shares, the whole report is the model's" (seed: Int) {
   set_time_limit(120s)
   world = each(
-    worlds.flickering_world(seed, all_or_nothing),
-    worlds.batch_world(seed, all_or_nothing),
-    random_world(seed, all_or_nothing, :busy),
+    random_world(:flickering, seed, all_or_nothing),
+    random_world(:batch, seed, all_or_nothing),
+    random_world(:busy, seed, all_or_nothing),
   ).with_shares(seed)
 
   expect_the_models_report(each(world, world.with_deadlines(seed)), seed)
@@ -354,16 +354,16 @@ const any_loss: List<Int> = [0, 1, 30, 60, 90, 100]
 
 test "while copies wait at a share, the whole report is the model's" (seed: Int) {
   set_time_limit(120s)
-  expect_the_models_report(worlds.waiting_world(seed, each(all_or_nothing, any_loss)), seed)
+  expect_the_models_report(random_world(:waiting, seed, each(all_or_nothing, any_loss)), seed)
 }
 
 // The model never rests, so this fails if the network skips or forgets a packet that matters.
 test "under partial loss, the whole report is the model's" (seed: Int) {
   set_time_limit(120s)
   world = each(
-    worlds.flickering_world(seed, any_loss),
-    worlds.batch_world(seed, any_loss),
-    random_world(seed, any_loss, :busy),
+    random_world(:flickering, seed, any_loss),
+    random_world(:batch, seed, any_loss),
+    random_world(:busy, seed, any_loss),
   )
 
   expect_the_models_report(each(world, world.with_deadlines(seed).with_shares(seed)), seed)

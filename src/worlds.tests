@@ -5,12 +5,12 @@ import ./season { Lifetime, Season }
 
 pub const radio_count = 5
 
-// Events begin at one of 200 times, this many minutes apart. So a busy season lasts about ten
-// hours, and a quiet one over three days.
-pub table Pace | spacing: Int {
-  busy         | 3
-  quiet        | 23
-}
+pub type Shape =
+  | busy        // About ten hours of mostly short meetings, with mail, outages and wipes.
+  | quiet       // The same events, spread over more than three days.
+  | flickering  // About three hours of long links that short outages keep breaking.
+  | batch       // Three radios with much mail for two camps that they seldom meet.
+  | waiting     // Mostly urgent mail that waits at one radio's share.
 
 pub type Kind = meet(loss: Int) | send | urgent | off | wipe
 pub data Plan { at: Int, kind: Kind, a: Int, b: Int, length: Int }
@@ -22,40 +22,46 @@ pub data World {
   shares: Map<Int, Int> = Map(),  // These are by radio, for those that have one.
 }
 
-pub fn random_world(seed: Int, losses: [Int], pace: Pace) -> World {
-  var rng = random.new(seed), plans = List<Plan>()
-  for _ in 0..80 {
-    kind: Kind = match rng.below(20) {
-      0 => :wipe
-      1 => :off
-      2..=7 => :send
-      else => :meet(losses[rng.below(losses.size)])
-    }
-
-    a = rng.below(radio_count)
-    b = (a + rng.between(1, radio_count - 1)) % radio_count
-    length = rng.between(1, if rng.chance(0.1) { 120 } else { 8 })
-    plans.push(Plan { at: rng.below(200) * pace.spacing, kind, a, b, length })
+// Each contact's loss is drawn from `losses`.
+pub fn random_world(shape: Shape, seed: Int, losses: [Int]) -> World {
+  match shape {
+    :busy => scattered_world(:busy, seed, losses)
+    :quiet => scattered_world(:quiet, seed, losses)
+    :flickering => scattered_world(:flickering, seed, losses)
+    :batch => batch_world(seed, losses)
+    :waiting => waiting_world(seed, losses)
   }
-
-  World { rooms: List.filled_by(radio_count, _ => rng.below(4)), plans }
 }
 
-// Returns about three hours of long links that short outages keep breaking, so that radios often
-// enter and leave a range while they have other links.
-pub fn flickering_world(seed: Int, losses: [Int]) -> World {
+// Events begin at one of so many `times`, `step` minutes apart. Of every 20, one is a wipe, some
+// are outages and sends, and the rest are meetings. `meet` and `off` are the most minutes that
+// those usually last, and `long` is the chance that one may last up to two hours.
+table Mix    | times: Int | step: Int | offs: Int | sends: Int | meet: Int | off: Int | long: F64 {
+  busy       | 200        | 3         | 1         | 6          | 8         | 8        | 0.1
+  quiet      | 200        | 23        | 1         | 6          | 8         | 8        | 0.1
+  flickering | 120        | 1         | 6         | 10         | 90        | 12       | 0.0
+}
+
+// Returns events of every kind, between any of the radios.
+fn scattered_world(mix: Mix, seed: Int, losses: [Int]) -> World {
   var rng = random.new(seed), plans = List<Plan>()
   for _ in 0..80 {
-    (kind, longest): (Kind, Int) = match rng.below(20) {
-      0 => (:wipe, 1)
-      1..=3 => (:meet(losses[rng.below(losses.size)]), 90)
-      4..=9 => (:off, 12)
-      else => (:send, 1)
+    draw = rng.below(20)
+    kind: Kind = if draw == 0 {
+      :wipe
+    } else if draw <= mix.offs {
+      :off
+    } else if draw <= mix.offs + mix.sends {
+      :send
+    } else {
+      :meet(losses[rng.below(losses.size)])
     }
 
     a = rng.below(radio_count)
     b = (a + rng.between(1, radio_count - 1)) % radio_count
-    plans.push(Plan { at: rng.below(120), kind, a, b, length: rng.between(1, longest) })
+    usual = if kind is :off { mix.off } else { mix.meet }
+    length = rng.between(1, if rng.chance(mix.long) { 120 } else { usual })
+    plans.push(Plan { at: rng.below(mix.times) * mix.step, kind, a, b, length })
   }
 
   World { rooms: List.filled_by(radio_count, _ => rng.below(4)), plans }
@@ -63,7 +69,7 @@ pub fn flickering_world(seed: Int, losses: [Int]) -> World {
 
 // Returns a few hours in which three radios are often linked, and have much mail for two camps that
 // they seldom meet. So copies are often waiting for a place when a deadline comes.
-pub fn batch_world(seed: Int, losses: [Int]) -> World {
+fn batch_world(seed: Int, losses: [Int]) -> World {
   var rng = random.new(seed), plans = List<Plan>()
   for _ in 0..60 {
     a = rng.below(3)
@@ -85,7 +91,7 @@ pub fn batch_world(seed: Int, losses: [Int]) -> World {
 // Returns a few quiet hours in which one radio, which has a share, stays linked to two others. They
 // write mostly urgent mail for two camps that it has met. So copies are often waiting on one link
 // when something happens on the other.
-pub fn waiting_world(seed: Int, losses: [Int]) -> World {
+fn waiting_world(seed: Int, losses: [Int]) -> World {
   var rng = random.new(seed), plans = List<Plan>()
   hub = rng.below(3)
   for other in 0..radio_count {
