@@ -7,14 +7,7 @@ import ./replay
 import ./report
 import ./score_book { RadioId }
 import ./season { Lifetime }
-import ./worlds { World, radio_count, random_world }
-
-// Runs the test on the world as it is, and again with urgent messages and deadlines, with shares,
-// and with both.
-fn each_variation(world: World, seed: Int) -> World {
-  varied = each(world, world.with_deadlines(seed))
-  each(varied, varied.with_shares(seed))
-}
+import ./worlds { World, each_variation, radio_count, random_world }
 
 // This checks that the journal could be true, without asking which packets were lost.
 test "under every fault, a copy moves only over a live link from a radio that has it" (seed: Int) {

@@ -6,7 +6,7 @@ import ./packets { Content, Packet }
 import ./replay
 import ./report
 import ./score_book { RadioId }
-import ./worlds { World, clock, radio_count, random_world }
+import ./worlds { Shape, World, clock, each_variation, radio_count, random_world }
 
 // One copy of a message. `steps` has the positions of the lines that tell how it came here.
 data Item { id: Int, to: Int, is_own: Bool, route: Text, steps: List<Int> = [] }
@@ -298,7 +298,13 @@ fn Model.scores_text(self) -> Text {
   "Each row's score (and meetings) for each column, at day {clock(@now)}:\n{lines.join("\n")}\n"
 }
 
-fn expect_the_models_report(world: World, seed: Int) {
+// The model never rests, so this fails if the network skips or forgets a packet that matters. A
+// retry can hide a link that should have been woken, so half of the worlds have no partial loss.
+test "the whole report is the model's" (seed: Int) {
+  set_time_limit(120s)
+  losses = each([0, 0, 0, 0, 0, 100], [0, 1, 30, 60, 90, 100])
+  world = each_variation(random_world(each(Shape.all), seed, losses), seed)
+
   var model = Model { nodes: List.filled(radio_count, Node {}), seed }
   for now in 0..=world.end() {
     model.now = now
@@ -309,62 +315,4 @@ fn expect_the_models_report(world: World, seed: Int) {
   network = replay.play(given, seed)
   expect report.messages_text(given, network) == model.messages_text()
   expect report.scores_text(given, network) == model.scores_text()
-}
-
-const all_or_nothing: List<Int> = [0, 0, 0, 0, 0, 100]
-
-test "the whole report of a few hours of flickers is the model's" (seed: Int) {
-  set_time_limit(120s)
-  expect_the_models_report(random_world(:flickering, seed, all_or_nothing), seed)
-}
-
-test "the whole report of a busy day is the model's" (seed: Int) {
-  set_time_limit(120s)
-  expect_the_models_report(random_world(:busy, seed, all_or_nothing), seed)
-}
-
-test "the whole report of several quiet days is the model's" (seed: Int) {
-  set_time_limit(120s)
-  expect_the_models_report(random_world(:quiet, seed, all_or_nothing), seed)
-}
-
-test "with urgent messages and deadlines, the whole report is the model's" (seed: Int) {
-  set_time_limit(120s)
-  world = each(
-    random_world(:flickering, seed, all_or_nothing),
-    random_world(:busy, seed, all_or_nothing),
-    random_world(:quiet, seed, all_or_nothing),
-  )
-
-  expect_the_models_report(world.with_deadlines(seed), seed)
-}
-
-test "with shares, the whole report is the model's" (seed: Int) {
-  set_time_limit(120s)
-  world = each(
-    random_world(:flickering, seed, all_or_nothing),
-    random_world(:batch, seed, all_or_nothing),
-    random_world(:busy, seed, all_or_nothing),
-  ).with_shares(seed)
-
-  expect_the_models_report(each(world, world.with_deadlines(seed)), seed)
-}
-
-const any_loss: List<Int> = [0, 1, 30, 60, 90, 100]
-
-test "while copies wait at a share, the whole report is the model's" (seed: Int) {
-  set_time_limit(120s)
-  expect_the_models_report(random_world(:waiting, seed, each(all_or_nothing, any_loss)), seed)
-}
-
-// The model never rests, so this fails if the network skips or forgets a packet that matters.
-test "under partial loss, the whole report is the model's" (seed: Int) {
-  set_time_limit(120s)
-  world = each(
-    random_world(:flickering, seed, any_loss),
-    random_world(:batch, seed, any_loss),
-    random_world(:busy, seed, any_loss),
-  )
-
-  expect_the_models_report(each(world, world.with_deadlines(seed).with_shares(seed)), seed)
 }

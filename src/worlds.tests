@@ -149,6 +149,13 @@ pub fn World.with_shares(self, seed: Int) -> World {
   world
 }
 
+// Runs the test on the world as it is, and again with urgent messages and deadlines, with shares,
+// and with both.
+pub fn each_variation(world: World, seed: Int) -> World {
+  varied = each(world, world.with_deadlines(seed))
+  each(varied, varied.with_shares(seed))
+}
+
 pub fn World.parsed(self) -> Season {
   season.parse(@text(), @expire.map(length => Lifetime { length }))
 }
