@@ -5,7 +5,8 @@ import ./score_book { RadioId }
 
 const default_room = 20
 const last_day = 3660
-const longest_lifetime = 3660 * minutes.per_day
+const longest_season = last_day * minutes.per_day
+const lifetime_range = "a length from 1m to {last_day}d"
 
 pub data RadioSetup { name: Text, room: Size = default_room, share: Share? = none }
 
@@ -16,16 +17,16 @@ pub fn Pair.has(self, radio: RadioId) -> Bool { radio == @first or radio == @sec
 
 pub type Percent = Int where 0 <= it <= 100
 
-// How long after a message is written its deadline comes.
-pub data Lifetime { length: Minute } where 1 <= length <= longest_lifetime
+// How long after a message is written its deadline comes. It may be as long as a season.
+pub data Lifetime { length: Minute } where 1 <= length <= longest_season
 
 pub Lifetime is Shown, FromText {
-  misfit = "must be a length from 1m to 3660d"
+  misfit = "must be {lifetime_range}"
   fn text(self) -> Text { "{@length}m" }
 
   fn read(text: Str) -> Lifetime? {
     length = try minutes.parse_length(text)
-    if length <= longest_lifetime { Lifetime { length } } else { none }
+    if length <= longest_season { Lifetime { length } } else { none }
   }
 }
 
@@ -48,10 +49,9 @@ pub data Event { at: Minute, action: Action }
 
 // Whether it begins by the last day, and is over by the midnight that ends that day.
 fn Event.is_in_season(self) -> Bool {
-  end = last_day * minutes.per_day
   match @action {
-    :meet(Contact { until, .. }) | :off(Outage { until, .. }) => until <= end
-    :send(_) | :wipe(_) => @at < end
+    :meet(Contact { until, .. }) | :off(Outage { until, .. }) => until <= longest_season
+    :send(_) | :wipe(_) => @at < longest_season
   }
 }
 
@@ -147,40 +147,53 @@ fn parse_percent(word: Str) -> Percent? {
   Percent.of(try digits.parse_digits(10))
 }
 
+// `words` are those that follow the verb.
 fn Parser.action(self, at: Minute, verb: Str, words: [Str]) -> Action {
   match verb {
-    "meet" => {
-      ([a, b, length] | [a, b, length, "loss", _]) =
-        words else fail expected("meet RADIO RADIO LENGTH [loss PERCENT]")
-
-      loss = parse_percent(words.get(4) else "0%") else fail expected("a loss from 0% to 100%")
-      (one, other) = @two_radios(a, b)
-      pair = Pair { first: min(one, other), second: max(one, other) }
-      :meet(Contact { pair, until: at + parse_length(length), loss })
-    }
-    "send" => {
-      [a, b, ..] = words else fail expected("send FROM TO [TEXT]")
-      (from, to) = @two_radios(a, b)
-      deadline = @expire.map(lifetime => at + lifetime.length)
-      :send(Letter { from, to, text: words[2..].join(" "), deadline })
-    }
-    "urgent" => {
-      [a, b, length, ..] = words else fail expected("urgent FROM TO LENGTH [TEXT]")
-      (from, to) = @two_radios(a, b)
-      lifetime = Lifetime.read(length) else fail expected("a length from 1m to 3660d")
-      deadline = at + lifetime.length
-      :send(Letter { from, to, text: words[3..].join(" "), is_urgent: true, deadline })
-    }
-    "off" => {
-      [name, length] = words else fail expected("off RADIO LENGTH")
-      :off(Outage { radio: @radio(name), until: at + parse_length(length) })
-    }
-    "wipe" => {
-      [name] = words else fail expected("wipe RADIO")
-      :wipe(@radio(name))
-    }
+    "meet" => :meet(@contact(at, words))
+    "send" => :send(@ordinary_letter(at, words))
+    "urgent" => :send(@urgent_letter(at, words))
+    "off" => :off(@outage(at, words))
+    "wipe" => :wipe(@wiped_radio(words))
     else => fail expected("meet, send, urgent, off or wipe")
   }
+}
+
+fn Parser.contact(self, at: Minute, words: [Str]) -> Contact {
+  ([a, b, length] | [a, b, length, "loss", _]) =
+    words else fail expected("meet RADIO RADIO LENGTH [loss PERCENT]")
+
+  loss = parse_percent(words.get(4) else "0%") else fail expected("a loss from 0% to 100%")
+  (one, other) = @two_radios(a, b)
+  pair = Pair { first: min(one, other), second: max(one, other) }
+  Contact { pair, until: at + parse_length(length), loss }
+}
+
+fn Parser.ordinary_letter(self, at: Minute, words: [Str]) -> Letter {
+  [from, to, ..] = words else fail expected("send FROM TO [TEXT]")
+  Letter { ..@letter(from, to, words[2..]), deadline: @expire.map(expire => at + expire.length) }
+}
+
+fn Parser.urgent_letter(self, at: Minute, words: [Str]) -> Letter {
+  [from, to, length, ..] = words else fail expected("urgent FROM TO LENGTH [TEXT]")
+  letter = @letter(from, to, words[3..])
+  lifetime = Lifetime.read(length) else fail expected(lifetime_range)
+  Letter { ..letter, is_urgent: true, deadline: at + lifetime.length }
+}
+
+fn Parser.letter(self, from_name: Str, to_name: Str, words: [Str]) -> Letter {
+  (from, to) = @two_radios(from_name, to_name)
+  Letter { from, to, text: words.join(" ") }
+}
+
+fn Parser.outage(self, at: Minute, words: [Str]) -> Outage {
+  [name, length] = words else fail expected("off RADIO LENGTH")
+  Outage { radio: @radio(name), until: at + parse_length(length) }
+}
+
+fn Parser.wiped_radio(self, words: [Str]) -> RadioId {
+  [name] = words else fail expected("wipe RADIO")
+  @radio(name)
 }
 
 fn parse_length(word: Str) -> Minute {
