@@ -6,7 +6,7 @@ import ./season { Contact, Outage, Pair, Percent, Season }
 // The contacts and outages that have begun and haven't ended.
 type Conditions { contacts: List<Contact> = [], outages: List<Outage> = [] }
 
-fn Conditions.expire(edit self, now: Minute) {
+fn Conditions.remove_ended(edit self, now: Minute) {
   @contacts.retain(contact => contact.until > now)
   @outages.retain(outage => outage.until > now)
 }
@@ -48,7 +48,7 @@ pub fn play_watched(season: Season, seed: Int, watch: fn(Network)) -> Network {
     if network.next_deadline() is some(deadline) { now = min(now, deadline) }
 
     network.advance_to(now)
-    conditions.expire(now)
+    conditions.remove_ended(now)
     while season.events.get(played) is some(event) and event.at == now {
       match event.action {
         :meet(contact) => conditions.contacts.push(contact)

@@ -1,6 +1,6 @@
 // Reads a season file, which lists the radios and what happens to them. README.md has the format.
 import ./mailbag { Share }
-import ./minutes { Minute }
+import ./minutes { Length, Minute }
 import ./score_book { RadioId }
 
 const default_room = 20
@@ -18,7 +18,7 @@ pub fn Pair.has(self, radio: RadioId) -> Bool { radio == @first or radio == @sec
 pub type Percent = Int where 0 <= it <= 100
 
 // How long after a message is written its deadline comes. It may be as long as a season.
-pub data Lifetime { length: Minute } where 1 <= length <= longest_season
+pub data Lifetime { length: Length } where 1 <= length <= longest_season
 
 pub Lifetime is Shown, FromText {
   misfit = "must be {lifetime_range}"
@@ -131,14 +131,14 @@ fn Parser.add_radio(edit self, words: [Str]) {
   @season.radios.push(setup)
 }
 
-fn parse_count(word: Str) -> Size? { Size.of(try word.parse_digits(10)) }
+fn parse_message_count(word: Str) -> Size? { Size.of(try word.parse_digits(10)) }
 
 fn parse_room(word: Str) -> Size {
-  parse_count(word) else fail expected("a number of messages after room")
+  parse_message_count(word) else fail expected("a number of messages after room")
 }
 
 fn parse_share(word: Str) -> Share {
-  if parse_count(word) is some(count) and count >= 1 { return count }
+  if parse_message_count(word) is some(count) and count >= 1 { return count }
   fail expected("a number of messages after share, and at least 1")
 }
 
@@ -196,7 +196,7 @@ fn Parser.wiped_radio(self, words: [Str]) -> RadioId {
   @radio(name)
 }
 
-fn parse_length(word: Str) -> Minute {
+fn parse_length(word: Str) -> Length {
   minutes.parse_length(word) else fail expected("a length, such as 20m, 3h or 2d")
 }
 
