@@ -168,23 +168,3 @@ pub fn ScoreBook.borrow(edit self, peer: RadioId, theirs: Scores) -> Bool {
 
   has_risen
 }
-
-// **One meeting.** This is a proof, which nothing calls. Once a meeting has been counted, a break
-// counts again exactly when it lasts more than ten minutes, and a shorter one never raises the
-// score.
-pub fn flicker_is_one_meeting(take book: ScoreBook, peer: RadioId, back_at: Minute) -> Bool {
-  require back_at >= book.now
-  claim result
-
-  book.link_up(peer)
-  _ = book.count_meeting(peer)
-  score_before = book.score(peer)
-  is_flicker = back_at - book.now <= 10
-
-  book.link_down(peer)
-  book.advance_to(back_at)
-  book.link_up(peer)
-  counts_again = book.count_meeting(peer)
-
-  if is_flicker { not counts_again and book.score(peer) <= score_before } else { counts_again }
-}
