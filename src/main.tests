@@ -11,6 +11,24 @@ test "the report has each path, the scores behind each handoff and the final sco
   expect_output("play season --scores", "", first_days_report.utf8_lossy().trim_suffix("\n"))
 }
 
+const readme: [u8] = embed "../README.md"
+const first_trip: [u8] = embed "../seasons/first-trip.txt"
+
+// Returns the text as README.md would show it, as a block of its own.
+fn as_block(text: Str) -> Text {
+  lines = text.lines().list().map(line => if line.is_empty() { "" } else { "    {line}" })
+  ":\n\n{lines.join("\n")}\n\n"
+}
+
+test "the example in README.md runs as it's shown" with scenarios {
+  input = first_trip.utf8_lossy()
+  expect readme.utf8_lossy().contains(as_block(input))
+  with_tool(() => {
+    played = run_command("play -", input: input)
+    expect played.exit_code == 0 and readme.utf8_lossy().contains(as_block(played.stdout))
+  })
+}
+
 test "an empty season has only totals" with scenarios {
   expect_output("play -", "", "Delivered 0 of 0 messages. 0 handoffs to carriers, 0 evictions.")
 }
